@@ -1,0 +1,76 @@
+// The pulse of water that the dam releases, and the flow that it makes at each place and minute.
+// It's all in whole numbers, so that a trip comes out the same on every machine.
+
+// Minutes since the gates opened.
+pub type Minute = Int where it >= 0
+
+// A distance below the dam, in tenths of a kilometer.
+pub type Place = Int where 0 <= it <= 400
+
+// Cubic meters per second.
+pub type Flow = Int where 0 <= it <= 200
+
+// What the river carries while the gates are shut.
+pub const base_flow = 10
+
+const gate_minutes = 30  // The gates take this long to open, and as long to shut.
+
+type ReleaseMinutes = Int where 120 <= it <= 240
+type ReleaseFlow = Int where 60 <= it <= 150
+
+// The dam adds `flow` to the river for `minutes`.
+pub data Release { minutes: ReleaseMinutes, flow: ReleaseFlow }
+
+// How a release passes one place. The flow climbs from `arrives` until `crests`, holds at `crest`
+// until `ebbs`, and is back to the base flow when it's `gone`.
+pub data Pulse { arrives: Minute, crests: Minute, ebbs: Minute, gone: Minute, crest: Flow }
+  where arrives < crests <= ebbs < gone and crest > base_flow
+
+pub type Phase = ahead | rising | cresting | falling | behind
+
+// Each part of the pulse has its own pace, from 10 minutes a kilometer at the front to 15 at the
+// tail. That's what spreads it.
+pub fn Release.pulse_at(self, place: Place) -> Pulse {
+  arrives = place
+  crests = gate_minutes + place * 12 / 10
+  ebbs = @minutes + place * 11 / 10
+  gone = @minutes + gate_minutes + place * 15 / 10
+
+  // The same water takes longer to pass, so it stands lower.
+  doubled_minutes = (gone - arrives) + (ebbs - crests)
+  Pulse { arrives, crests, ebbs, gone, crest: base_flow + @flow * 2 * @minutes / doubled_minutes }
+}
+
+pub fn Pulse.phase(self, minute: Minute) -> Phase {
+  if minute <= @arrives { return :ahead }
+  if minute < @crests { return :rising }
+  if minute <= @ebbs { return :cresting }
+  if minute < @gone { :falling } else { :behind }
+}
+
+pub fn Pulse.flow(self, minute: Minute) -> Flow {
+  claim base_flow <= result <= @crest
+  claim if minute <= @arrives or minute >= @gone { result == base_flow }
+  claim if @crests <= minute <= @ebbs { result == @crest }
+
+  height = @crest - base_flow
+  match @phase(minute) {
+    :ahead | :behind => base_flow
+    :rising => base_flow + height * (minute - @arrives) / (@crests - @arrives)
+    :cresting => @crest
+    :falling => base_flow + height * (@gone - minute) / (@gone - @ebbs)
+  }
+}
+
+pub fn Release.flow_at(self, place: Place, minute: Minute) -> Flow { @pulse_at(place).flow(minute) }
+
+// A kilometer or more downstream, the water comes later, lasts longer and stands no higher.
+pub proof fn travels_and_spreads(release: Release, upstream: Place, downstream: Place) {
+  require upstream + 10 <= downstream
+
+  spec above = release.pulse_at(upstream)
+  spec below = release.pulse_at(downstream)
+  claim below.arrives > above.arrives and below.gone > above.gone
+  claim below.gone - below.arrives > above.gone - above.arrives
+  claim below.crest <= above.crest
+}
