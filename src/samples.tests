@@ -1,0 +1,33 @@
+// A short river with round numbers, for tests whose answers are worked out by hand.
+import ./rapid { Line, Rapid }
+import ./river { River }
+import ./trip { Action, Trip }
+import ./water { Place, Release }
+
+fn sample_rapid(name: Str, place: Place) -> Rapid {
+  Rapid {
+    name,
+    place,
+    lines: [Line { low: 20, high: 60 }, Line { low: 50, high: 100 }, Line { low: 90, high: 140 }],
+    tip: :rockiest(:right),
+    run_minutes: 3,
+    scout_minutes: 20,
+    carry_minutes: 40,
+  }
+}
+
+// At Upper, the water arrives at minute 10, crests at 108 from 42 to 161, and is gone at 195.
+pub fn sample_river() -> River {
+  River {
+    number: 7,
+    release: Release { minutes: 150, flow: 100 },
+    rapids: [sample_rapid("Upper", 10), sample_rapid("Lower", 60)],
+    take_out: 80,
+  }
+}
+
+pub fn sample_trip(actions: [Action]) -> Trip {
+  var trip = Trip.new(sample_river())
+  for action in actions { trip.act(action) }
+  trip
+}

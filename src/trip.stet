@@ -1,0 +1,173 @@
+// A trip down a river: what the guide may do, what it costs and what comes of it.
+import ./rapid { Class, Line, Outcome, Rapid, Side }
+import ./river { River }
+import ./water { Flow, Minute, Place, Pulse }
+
+pub const wait_minutes = 10
+
+pub type Action = run(Side) | scout | carry | wait | recover | paddle_on
+
+// The raft is above its rapid at the first two stages, and below it at the next two.
+pub type Stage = unscouted | scouted | in_trouble(Outcome) | below | finished
+
+pub data Run { side: Side, flow: Flow, class: Class, outcome: Outcome }
+
+// How the raft got past a rapid.
+pub type Crossing = ran(Run) | carried
+
+// One action, and the rapid and minute at which it began.
+pub data Step { action: Action, stop: Size, start: Minute, minutes: Int }
+
+// What scouting says of a line: the flows that suit it, and how a run would end now.
+pub data Report { line: Line, outcome: Outcome }
+
+pub type Trip {
+  pub readonly river: River,
+  pub readonly minute: Minute = 0,
+  // The rapid that the raft is at, or the last one once the trip is finished.
+  pub readonly stop: Size = 0,
+  pub readonly stage: Stage = :unscouted,
+  pub readonly crossings: List<Crossing> = [],
+  pub readonly log: List<Step> = [],
+}
+  claim @stop < @river.rapids.size
+  // The clock is the sum of what the actions cost.
+  claim @minute == @log.sum(step => step.minutes)
+  // Each rapid is crossed once, and none is skipped.
+  claim @crossings.size == if @stage is :unscouted | :scouted { @stop } else { @stop + 1 }
+  claim if @stage is :finished { @crossings.size == @river.rapids.size }
+  claim if @stage is :in_trouble(outcome) { outcome != :clean }
+
+pub fn Trip.new(take river: River) -> Trip { Trip { river } }
+
+pub fn Trip.rapid(self) -> read Rapid { @river.rapids[@stop] }
+
+pub fn Trip.is_above_rapid(self) -> Bool { @stage is :unscouted | :scouted }
+
+pub fn Trip.place(self) -> Place {
+  if @stage is :finished { @river.take_out } else { @rapid().place }
+}
+
+// Where the raft stops after this rapid.
+pub fn Trip.next_place(self) -> Place { @river.rapids.get(@stop + 1)?.place else @river.take_out }
+
+pub fn Trip.pulse(self) -> Pulse { @river.release.pulse_at(@place()) }
+
+pub fn Trip.flow(self) -> Flow { @pulse().flow(@minute) }
+
+pub fn Trip.report(self, side: Side) -> Report? {
+  claim (result is not none) == (@stage is :scouted)
+  claim if result is some(report) {
+    (report.outcome == :clean) == (report.line.low <= @flow() <= report.line.high)
+  }
+
+  if @stage is not :scouted { return none }
+  line = @rapid().line(side)
+  Report { line, outcome: line.outcome(@flow()) }
+}
+
+pub table recovery_minutes(outcome: Outcome) -> Int {
+  :clean               => 0
+  :scraped or :swamped => 15
+  :flipped             => 35
+  :pinned              => 45
+}
+
+// A kilometer takes 16 minutes at the base flow, and about 6 at the crest. The pulse takes 10 to
+// 15, so a raft on good water gains on it, and one on a dry river doesn't.
+fn paddle_minutes(distance: Int, flow: Flow) -> Int {
+  (distance * (4 * flow + 280)).ceil_div(10 * (flow + 10))
+}
+
+// What an action costs now, or none if it isn't on offer. The screen shows this, and `act` charges
+// it.
+pub fn Trip.minutes_for(self, action: Action) -> Int? {
+  claim if result is some(minutes) { minutes >= 1 }
+
+  match (action, @stage) {
+    (:run(_), :unscouted | :scouted) => @rapid().run_minutes
+    (:scout, :unscouted) => @rapid().scout_minutes
+    (:carry, :unscouted | :scouted) => @rapid().carry_minutes
+    (:wait, :unscouted | :scouted) => wait_minutes
+    (:recover, :in_trouble(outcome)) => recovery_minutes(outcome)
+    (:paddle_on, :below) => paddle_minutes(@next_place() - @place(), @flow())
+    else => none
+  }
+}
+
+pub type NotOnOffer { action: Action }
+
+pub fn Trip.act(edit self, action: Action) uses nothing {
+  spec before = old self
+  claim fails == (before.minutes_for(action) is none)
+  claim if fails { identical(self, before) }
+  claim if before.minutes_for(action) is some(shown) { @minute == before.minute + shown }
+  claim @river == before.river
+
+  // A run is decided by the flow at that place, in the minute that it starts.
+  claim if succeeds and action is :run(side) {
+    @crossings.last() is some(:ran(run))
+      and run.flow == before.river.release.flow_at(before.rapid().place, before.minute)
+      and run.outcome == before.rapid().line(side).outcome(run.flow)
+      and run.class == before.rapid().glance(run.flow).class
+  }
+
+  // It goes as the scout said, and a line that was reported clean never leaves me in trouble.
+  claim if action is :run(side) and before.report(side) is some(report) {
+    @crossings.last() is some(:ran(run))
+      and run.outcome == report.outcome
+      and (@stage is :below) == (report.outcome == :clean)
+  }
+
+  // Every action but waiting brings the take-out nearer.
+  claim if succeeds and action is not :wait { @most_moves_left() < before.most_moves_left() }
+  claim if action is :wait { @most_moves_left() == before.most_moves_left() }
+
+  minutes = @minutes_for(action) else fail NotOnOffer { action }
+  step = Step { action, stop: @stop, start: @minute, minutes }
+  match action {
+    :run(side) => {
+      run = run_line(@rapid(), side, @flow())
+      @crossings.push(:ran(run))
+      @stage = if run.outcome == :clean { :below } else { :in_trouble(run.outcome) }
+    }
+    :scout => @stage = :scouted
+    :carry => {
+      @crossings.push(:carried)
+      @stage = :below
+    }
+    :wait => {}
+    :recover => @stage = :below
+    :paddle_on if @stop + 1 == @river.rapids.size => @stage = :finished
+    :paddle_on => (@stop, @stage) = (@stop + 1, :unscouted)
+  }
+
+  @minute += minutes
+  @log.push(step)
+}
+
+fn run_line(rapid: Rapid, side: Side, flow: Flow) -> Run {
+  Run { side, flow, class: rapid.glance(flow).class, outcome: rapid.line(side).outcome(flow) }
+}
+
+// Apart from waiting, a rapid takes at most four moves: scout, run, recover and paddle on.
+spec fn Trip.most_moves_left(self) -> Int {
+  here = match @stage {
+    :unscouted => 4
+    :scouted => 3
+    :in_trouble(_) => 2
+    :below => 1
+    :finished => 0
+  }
+
+  4 * (@river.rapids.size - @stop - 1) + here
+}
+
+// Until the trip is over, there's a way on that needs no water.
+pub proof fn never_stuck(trip: Trip) {
+  claim trip.most_moves_left() >= 0
+  claim (trip.stage is not :finished)
+    == (trip.minutes_for(:carry) is not none
+      or trip.minutes_for(:recover) is not none
+      or trip.minutes_for(:paddle_on) is not none)
+}
