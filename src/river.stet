@@ -19,7 +19,7 @@ pub data River { number: Int, release: Release, rapids: List<Rapid>, take_out: P
 
 pub fn River.new(number: Int) -> River uses nothing {
   var rng = random.new(number), rapids = List<Rapid>(), place = 10
-  release = Release { minutes: 30 * rng.between(5, 6), flow: 5 * rng.between(18, 24) }
+  release = Release { minutes: 15 * rng.between(8, 10), flow: 5 * rng.between(18, 24) }
   for name in rng.sample(names, rapid_count) {
     rapids.push(new_rapid(edit rng, name, place, release.pulse_at(place).crest))
     place += rng.between(18, 32)
@@ -49,8 +49,8 @@ fn new_rapid(edit rng: Rng, name: Str, place: Place, crest: Flow) -> Rapid {
     lines,
     tip,
     run_minutes: rng.between(2, 4),
-    scout_minutes: rng.between(18, 32),
-    carry_minutes: rng.between(30, 50),
+    scout_minutes: rng.between(25, 40),
+    carry_minutes: rng.between(35, 55),
   }
 }
 

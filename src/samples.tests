@@ -16,7 +16,7 @@ fn sample_rapid(name: Str, place: Place) -> Rapid {
   }
 }
 
-// At Upper, the water arrives at minute 10, crests at 108 from 42 to 161, and is gone at 195.
+// At Upper, the water arrives at minute 12, crests at 109 from 23 to 162, and is gone at 176.
 pub fn sample_river() -> River {
   River {
     number: 7,

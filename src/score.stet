@@ -20,9 +20,9 @@ pub fn points(crossing: Crossing) -> Int {
 pub fn total(trip: Trip) -> Int { trip.crossings.sum(crossing => points(crossing)) }
 
 pub fn rank(score: Int) -> Str {
-  if score >= 1250 { return "River legend" }
-  if score >= 1000 { return "Head guide" }
-  if score >= 700 { return "Guide" }
+  if score >= 1400 { return "River legend" }
+  if score >= 1150 { return "Head guide" }
+  if score >= 800 { return "Guide" }
   if score >= 300 { return "Trainee" }
   if score >= 0 { "Hiker with a boat" } else { "Driftwood" }
 }

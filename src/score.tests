@@ -19,6 +19,6 @@ test "the total adds up every rapid" {
 }
 
 test "each rank begins at its score" {
-  expect [-1, 0, 299, 300, 700, 1000, 1249, 1250].map(score => "{rank(score)}").join(", ")
+  expect [-1, 0, 299, 300, 800, 1150, 1399, 1400].map(score => "{rank(score)}").join(", ")
     == "Driftwood, Hiker with a boat, Hiker with a boat, Trainee, Guide, Head guide, Head guide, River legend"
 }

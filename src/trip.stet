@@ -3,7 +3,7 @@ import ./rapid { Class, Line, Outcome, Rapid, Side }
 import ./river { River }
 import ./water { Flow, Minute, Place, Pulse }
 
-pub const wait_minutes = 10
+pub const wait_minutes = 5
 
 pub type Action = run(Side) | scout | carry | wait | recover | paddle_on
 
@@ -73,10 +73,10 @@ pub table recovery_minutes(outcome: Outcome) -> Int {
   :pinned              => 45
 }
 
-// A kilometer takes 16 minutes at the base flow, and about 6 at the crest. The pulse takes 10 to
-// 15, so a raft on good water gains on it, and one on a dry river doesn't.
+// A kilometer takes 18 minutes at the base flow, and about 6 at the crest. The pulse takes 12 to
+// 16, so a raft on good water gains on it, and one on a dry river doesn't.
 fn paddle_minutes(distance: Int, flow: Flow) -> Int {
-  (distance * (4 * flow + 280)).ceil_div(10 * (flow + 10))
+  (distance * (5 * flow + 130)).ceil_div(10 * flow)
 }
 
 // What an action costs now, or none if it isn't on offer. The screen shows this, and `act` charges

@@ -11,27 +11,27 @@ test "running before the water comes pins the raft, which has to be freed" {
 
 test "a scout's report follows the water, and is forgotten at the next rapid" {
   expect sample_trip([]).report(:left) is none
-  expect sample_trip([:scout]).report(:left)?.outcome == :clean
-  expect sample_trip([:scout, :wait]).report(:left)?.outcome == :swamped
-  expect sample_trip([:scout, :wait, :wait]).report(:left)?.outcome == :flipped
-  expect sample_trip([:scout, :run(:left), :paddle_on]).report(:left) is none
+  expect sample_trip([:scout]).report(:middle)?.outcome == :clean
+  expect sample_trip([:scout]).report(:right)?.outcome == :scraped
+  expect sample_trip([:scout, :wait]).report(:middle)?.outcome == :swamped
+  expect sample_trip([:scout, :wait]).report(:right)?.outcome == :clean
+  expect sample_trip([:scout, :run(:middle), :paddle_on]).report(:left) is none
 }
 
 test "a rapid is scouted only once" { expect sample_trip([:scout, :scout]) fails NotOnOffer { .. } }
 
-test "a raft that leaves on the first of the water gains on it" {
-  // It leaves 13 minutes after the front, on a flow of 49, and arrives 4 minutes after it.
-  trip = sample_trip([:scout, :run(:left), :paddle_on])
-  expect trip.minute == 20 + 3 + 41 and trip.pulse().arrives == 60
-  expect trip.flow() < sample_trip([:scout]).flow()
+test "a raft that leaves on the first of the crest outruns the water" {
+  trip = sample_trip([:scout, :run(:middle), :paddle_on])
+  expect trip.minute == 20 + 3 + 31 and trip.pulse().arrives == 72
+  expect trip.flow() == water.base_flow
 }
 
 test "a raft that waits too long is left behind, and crawls" {
   var trip = sample_trip([])
-  for _ in 0..16 { trip.act(:wait) }
+  for _ in 0..28 { trip.act(:wait) }
   trip.act(:carry)
   expect trip.pulse().phase(trip.minute) == :behind
-  expect trip.minutes_for(:paddle_on) == 5 * 16
+  expect trip.minutes_for(:paddle_on) == 5 * 18
 }
 
 test "nothing is on offer at the take-out" (action: Action) {

@@ -13,7 +13,7 @@ pub type Flow = Int where 0 <= it <= 200
 // What the river carries while the gates are shut.
 pub const base_flow = 10
 
-const gate_minutes = 30  // The gates take this long to open, and as long to shut.
+const gate_minutes = 10  // The gates take this long to open, and as long to shut.
 
 type ReleaseMinutes = Int where 120 <= it <= 240
 type ReleaseFlow = Int where 60 <= it <= 150
@@ -28,13 +28,13 @@ pub data Pulse { arrives: Minute, crests: Minute, ebbs: Minute, gone: Minute, cr
 
 pub type Phase = ahead | rising | cresting | falling | behind
 
-// Each part of the pulse has its own pace, from 10 minutes a kilometer at the front to 15 at the
+// Each part of the pulse has its own pace, from 12 minutes a kilometer at the front to 16 at the
 // tail. That's what spreads it.
 pub fn Release.pulse_at(self, place: Place) -> Pulse {
-  arrives = place
-  crests = gate_minutes + place * 12 / 10
-  ebbs = @minutes + place * 11 / 10
-  gone = @minutes + gate_minutes + place * 15 / 10
+  arrives = place * 12 / 10
+  crests = gate_minutes + place * 13 / 10
+  ebbs = @minutes + place * 12 / 10
+  gone = @minutes + gate_minutes + place * 16 / 10
 
   // The same water takes longer to pass, so it stands lower.
   doubled_minutes = (gone - arrives) + (ebbs - crests)

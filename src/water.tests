@@ -1,13 +1,13 @@
 const release = Release { minutes: 150, flow: 100 }
 
 test "at the dam, the flow follows the gates" {
-  flows = [0, 15, 30, 150, 165, 180].map(minute => release.flow_at(0, minute))
+  flows = [0, 5, 10, 150, 155, 160].map(minute => release.flow_at(0, minute))
   expect flows == [10, 60, 110, 110, 60, 10]
 }
 
-test "30 km down, the pulse is five hours late, longer and lower" {
+test "30 km down, the pulse is six hours late, longer and lower" {
   expect release.pulse_at(300)
-    == Pulse { arrives: 300, crests: 390, ebbs: 480, gone: 630, crest: 81 }
+    == Pulse { arrives: 360, crests: 400, ebbs: 510, gone: 640, crest: 86 }
 }
 
 test "the river is back to its base flow ever after" {
