@@ -48,8 +48,9 @@ pub fn Trip.place(self) -> Place {
   if @stage is :finished { @river.take_out } else { @rapid().place }
 }
 
-// Where the raft stops after this rapid.
-pub fn Trip.next_place(self) -> Place { @river.rapids.get(@stop + 1)?.place else @river.take_out }
+pub fn Trip.next_rapid(self) -> read Rapid? { @river.rapids.get(@stop + 1) }
+
+pub fn Trip.next_place(self) -> Place { @next_rapid()?.place else @river.take_out }
 
 pub fn Trip.pulse(self) -> Pulse { @river.release.pulse_at(@place()) }
 
