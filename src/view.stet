@@ -2,6 +2,7 @@
 import extra/term_ui as ui
 import extra/tui { Style }
 import ./app { App }
+import ./card
 import ./look
 import ./menu
 import ./score
@@ -40,7 +41,7 @@ fn title_bar(trip: Trip) {
 }
 
 fn on_the_river(edit app: App) {
-  ui.label(app.trip.rapid().name)
+  ui.row(height: :fixed(14), () => card.show(app.trip))
   ui.column(height: :fixed(4), () => menu.show(app.trip))
   ui.label("q quit ", style: look.muted, align: :right)
   menu.handle_keys(edit app.trip)

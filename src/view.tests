@@ -1,6 +1,7 @@
 // A Session runs the view with no terminal.
 import ./rapid { Side }
 import ./samples { sample_trip }
+import ./trip { Action }
 
 type Player { app: App, session: ui.Session }
 
@@ -94,4 +95,66 @@ test "a terminal that's too small takes no moves until it's larger" {
 
   player.session.resize((120, 40))
   expect player.press("w").contains("08:05   Score 0")
+}
+
+test "an unscouted card gives hints, and keeps the lines hidden" {
+  screen = screen_after("")
+  expect screen.contains("Upper, rapid 1 of 2") and screen.contains("Class V, fearsome")
+  expect screen.contains("Bare boulders") and screen.contains("Nothing is breaking")
+  expect screen.contains("The right line is the rockiest")
+  expect screen.count("not scouted") == 3 and not screen.contains("needs")
+}
+
+test "a scouted card gives each line's hazard and range" {
+  screen = screen_after("s")
+  expect screen.contains("Class IV, hard")
+    and screen.contains("Some lurk")
+    and screen.contains("A roar")
+  expect screen.contains("Waves: flip        Clean       Rocks: scrape")
+  expect screen.contains("needs 20-60     needs 50-100    needs 90-140")
+}
+
+test "the card says how the rapid was crossed" {
+  expect screen_after("sm").contains("Clean! +122 points")
+  expect screen_after("sm").contains("You ran the middle line on 82 m³/s")
+  expect screen_after("sl").contains("Flipped! -50 points")
+  expect screen_after("c").contains("Carried. 0 points")
+}
+
+// The text under one line of the card, in the row that holds its hazard.
+fn hazard_shown(screen: Str, lane: Int) -> Text {
+  lines = screen.lines()
+  ranges = lines.find_where(line => line.contains("needs")) else panic("the card isn't scouted")
+  cells = lines[ranges - 1].char_list()[2 + 16 * lane..][..16]
+  "{cells.map(char => "{char}").join("").trim()}"
+}
+
+table result_promised(hazard: Str) -> Str {
+  "Clean"         => "Clean!"
+  "Rocks: scrape" => "Scraped!"
+  "Rocks: pin"    => "Pinned!"
+  "Waves: swamp"  => "Swamped!"
+  "Waves: flip"   => "Flipped!"
+  else            => "something that no card says"
+}
+
+type Waits = Int where 0 <= it <= 40
+type Carries = Int where 0 <= it <= 11
+
+test "what a scouted card says of a line is what happens" (
+  number: Int,
+  carries: Carries,
+  waits: Waits,
+) {
+  lane = each(0..3)
+  var player = Player.new(App.new(number))
+  for _ in 0..carries {
+    for action in [Action.carry, :paddle_on] { player.app.trip.act(action) }
+  }
+
+  _ = player.press("s")
+  for _ in 0..waits { player.app.trip.act(:wait) }
+
+  promise = result_promised(hazard_shown(player.press(""), lane))
+  expect player.press("lmr"[lane..lane + 1]).contains(promise)
 }
