@@ -50,7 +50,7 @@ fn show_run(here: Rapid, run: Run) {
 
 fn show_carry() {
   ui.label("Carried. 0 points", style: look.strong)
-  ui.text("You drag the raft over the boulders, with the river roaring past beside you.")
+  ui.text("You drag the raft over the boulders, and go back twice for the gear.")
   ui.spacer()
   ui.label(`   _______________   `, style: look.raft, align: :center)
   ui.label(`  (_______________)  `, style: look.raft, align: :center)

@@ -3,6 +3,7 @@ import extra/term_ui as ui
 import extra/tui { Style }
 import ./app { App }
 import ./card
+import ./gauge
 import ./look
 import ./menu
 import ./score
@@ -41,7 +42,12 @@ fn title_bar(trip: Trip) {
 }
 
 fn on_the_river(edit app: App) {
-  ui.row(height: :fixed(14), () => card.show(app.trip))
+  gauge.show_river(app.trip)
+  ui.row(height: :fixed(14), () => {
+    card.show(app.trip)
+    gauge.show_here(app.trip)
+  })
+
   ui.column(height: :fixed(4), () => menu.show(app.trip))
   ui.label("q quit ", style: look.muted, align: :right)
   menu.handle_keys(edit app.trip)

@@ -158,3 +158,21 @@ test "what a scouted card says of a line is what happens" (
   promise = result_promised(hazard_shown(player.press(""), lane))
   expect player.press("lmr"[lane..lane + 1]).contains(promise)
 }
+
+test "the gauge gives the flow here, and when it will change" {
+  screen = screen_after("")
+  expect screen.contains("Water at km 1.0") and screen.contains("10 m³/s, not here yet")
+  expect screen.contains("08:12  Arrives") and screen.contains("08:23  Crests at 109")
+  expect screen.contains("10:42  Starts to drop") and screen.contains("10:56  Gone")
+  expect screen_after("s").contains("82 m³/s, rising")
+  expect screen_after("sw").contains("109 m³/s, at the crest")
+  expect screen_after("w".repeat(34)).contains("52 m³/s, falling")
+  expect screen_after("w".repeat(36)).contains("10 m³/s, left behind")
+}
+
+test "the side view shows a raft that has outrun the water" {
+  rows = screen_after("sm ").lines().map(line => line.char_list())
+  raft = rows[4].find('▲') else panic("the raft isn't drawn")
+  expect raft == 4 + 71 * 60 / 80
+  expect rows[3][raft] == '▂' and rows[3][raft / 2] == '█' and rows[1][4] == '█'
+}

@@ -62,6 +62,9 @@ pub fn Pulse.flow(self, minute: Minute) -> Flow {
   }
 }
 
+// The highest flow anywhere, which is at the dam.
+pub fn Release.peak(self) -> Flow { base_flow + @flow }
+
 pub fn Release.flow_at(self, place: Place, minute: Minute) -> Flow { @pulse_at(place).flow(minute) }
 
 // A kilometer or more downstream, the water comes later, lasts longer and stands no higher.
