@@ -6,5 +6,7 @@ pub data App { trip: Trip }
 
 pub fn App.new(river_number: Int) -> App { App { trip: Trip.new(River.new(river_number)) } }
 
+pub fn App.start_trip(edit self, river_number: Int) { @trip = Trip.new(River.new(river_number)) }
+
 // Any number is a river, but a short one is easier to pass on.
 pub fn random_river_number() -> Int { 1 + Random.below(99_999) }

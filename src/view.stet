@@ -1,8 +1,9 @@
 // Lays out the screen, and handles the keys that aren't moves in the game.
 import extra/term_ui as ui
 import extra/tui { Style }
-import ./app { App }
+import ./app { App, random_river_number }
 import ./card
+import ./chart
 import ./gauge
 import ./look
 import ./menu
@@ -25,7 +26,7 @@ pub fn show(edit app: App) {
       padding: margins,
       () => ui.column(width: :fixed(width), height: :fixed(height), () => {
         title_bar(app.trip)
-        on_the_river(edit app)
+        if app.trip.stage is :finished { at_the_take_out(edit app) } else { on_the_river(edit app) }
       }),
     )
   })
@@ -51,4 +52,11 @@ fn on_the_river(edit app: App) {
   ui.column(height: :fixed(4), () => menu.show(app.trip))
   ui.label("q quit ", style: look.muted, align: :right)
   menu.handle_keys(edit app.trip)
+}
+
+fn at_the_take_out(edit app: App) {
+  chart.show(app.trip)
+  ui.label("a this river again   n new river   q quit ", style: look.muted, align: :right)
+  if ui.is_pressed(:char('a')) { app.start_trip(app.trip.river.number) }
+  if ui.is_pressed(:char('n')) { app.start_trip(random_river_number()) }
 }

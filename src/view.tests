@@ -176,3 +176,49 @@ test "the side view shows a raft that has outrun the water" {
   expect raft == 4 + 71 * 60 / 80
   expect rows[3][raft] == '▂' and rows[3][raft / 2] == '█' and rows[1][4] == '█'
 }
+
+test "the trip ends with a score and a chart" {
+  screen = screen_after("sm wwwwwwwr ")
+  expect screen.contains("Final score 266: Hiker with a boat")
+  expect screen.contains("You took out at 09:45, having run 2 of 2 rapids clean and scouted 1.")
+
+  // A column is 6 minutes. The raft is at Upper from minute 0 to 23, and runs it at 20. It's at
+  // Lower from 54 to 92, and runs it at 89.
+  expect screen.lines()[5..11].join("\n") == """
+     Dam           │▒▓▓▓▓▓▓▓▓▓▓▓▓▓▓▓▓▓▓▓▓▓▓▓▓▓▒
+     Upper         │━━━●▓▓▓▓▓▓▓▓▓▓▓▓▓▓▓▓▓▓▓▓▓▓▓▓▒░                     Clean   +122
+     Lower         │         ━━━━━●━▓▓▓▓▓▓▓▓▓▓▓▓▓▓▓▓▓▓▓▓▓▓▓▒▒░░        Clean   +144
+     Take-out      │                ░●▓▓▓▓▓▓▓▓▓▓▓▓▓▓▓▓▓▓▓▓▓▓▓▓▓▒▒▒░░
+                   └┬─────────┬─────────┬─────────┬─────────┬────────
+                    08:00     09:00     10:00     11:00     12:00
+    """
+}
+
+test "a trip of many days still charts the water and the raft at every place" {
+  var player = Player.new(App.new(1))
+  for _ in 0..20_000 { player.app.trip.act(:wait) }
+  screen = player.press("c ".repeat(12))
+  places = screen.lines().filter(line => line.contains("│"))
+  expect places.size == 14 and places[1..].all(line => line.count("●") == 1)
+  expect places[2..].all(line => line.contains("▒") or line.contains("▓"))
+}
+
+test "any trip can be finished, and the same keys give the same chart" (
+  number: Int,
+  presses: List<Press>,
+) {
+  keys = presses.map(press => "{press.key}").join("") + "c  ".repeat(12)
+  var player = Player.new(App.new(number))
+  ending = player.press(keys)
+  expect ending.contains("Final score") and not ending.contains("…")
+  expect ending.count("●") == 12 + 2  // The take-out and the legend have one each.
+
+  expect player.press("a").contains("08:00   Score 0")
+  expect player.press(keys) == ending
+}
+
+test "n starts a new river, but only once the trip is over" {
+  var player = on_sample_river()
+  expect player.press("cna").contains("Carried")
+  expect player.press(" c n").contains("rapid 1 of 12")
+}

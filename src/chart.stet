@@ -1,0 +1,105 @@
+// The end of a trip: its score, and a chart of the raft against the water. Time runs to the right,
+// and each row is a place on the river.
+import extra/term_ui as ui
+import extra/tui { Frame, Run, Style }
+import ./card
+import ./look
+import ./score
+import ./trip { Crossing, Trip }
+import ./water { Minute, Place }
+
+const plot_left = 15
+const plot_width = 49
+const results_left = plot_left + plot_width + 2
+
+pub fn show(trip: Trip) {
+  total = score.total(trip)
+  clean = trip.crossings.count(crossing => crossing is :ran(run) and run.outcome == :clean)
+  scouted = trip.log.count(step => step.action == :scout)
+  ui.column(height: :fill, padding: (1, 1), children: () => {
+    ui.label("Final score {total}: {score.rank(total)}", style: look.raft)
+    ui.label(
+      "You took out at {look.clock(trip.minute)}, having run {clean} of {trip.crossings.size} rapids clean and scouted {scouted}."
+    )
+    ui.label("")
+    ui.canvas((edit frame) => draw(edit frame, trip))
+    ui.styled_text(
+      [
+        Run { text: "━●━", style: look.raft },
+        Run { text: " your stay at each rapid, and when you passed it   " },
+        Run { text: "░▒▓", style: look.current },
+        Run { text: " low to high water" },
+      ],
+      wraps: false,
+    )
+  })
+}
+
+// The minutes to a column, so that both the whole trip and the whole release fit.
+fn scale(trip: Trip) -> Int {
+  last = max(trip.minute, trip.river.release.pulse_at(trip.river.take_out).gone)
+  (last + 1).ceil_div(plot_width)
+}
+
+fn draw(edit frame: Frame, trip: Trip) {
+  rapids = trip.river.rapids
+  draw_place(edit frame, 0, trip, "Dam", 0)
+  for stop, crossing in trip.crossings {
+    draw_place(edit frame, stop + 1, trip, rapids[stop].name, rapids[stop].place)
+    draw_stay(edit frame, stop + 1, trip, stop)
+    (text, style) = describe(crossing)
+    frame.put(results_left, stop + 1, text, style)
+  }
+
+  last_row = rapids.size + 1
+  draw_place(edit frame, last_row, trip, "Take-out", trip.river.take_out)
+  frame.put(plot_left + trip.minute / scale(trip), last_row, "●", look.raft)
+  draw_time_axis(edit frame, last_row + 1, scale(trip))
+}
+
+// A place's name, and its water through the day.
+fn draw_place(edit frame: Frame, row: Int, trip: Trip, name: Str, place: Place) {
+  frame.put(0, row, name, look.plain)
+  frame.put(plot_left - 1, row, "│", look.muted)
+  pulse = trip.river.release.pulse_at(place)
+  minutes = scale(trip)
+  for column in 0..plot_width {
+    // A cell shows its highest flow, so that the pulse can't fall between two of them.
+    wettest = pulse.crests.clamp(column * minutes, (column + 1) * minutes - 1)
+    extra = pulse.flow(wettest) - water.base_flow
+    thirds = (3 * extra).ceil_div(trip.river.release.flow)
+    frame.put(plot_left + column, row, [" ", "░", "▒", "▓"][thirds], look.current)
+  }
+}
+
+// The raft is at a rapid from its first action there until it paddles on.
+fn draw_stay(edit frame: Frame, row: Int, trip: Trip, stop: Size) {
+  steps = trip.log.filter(step => step.stop == stop)
+  passing = steps.first_where(step => step.action is :run(_) | :carry)
+    else panic("a finished trip has passed every rapid")
+  minutes = scale(trip)
+  for column in steps[0].start / minutes..=steps[steps.size - 1].start / minutes {
+    frame.put(plot_left + column, row, "━", look.raft)
+  }
+
+  frame.put(plot_left + passing.start / minutes, row, "●", look.raft)
+}
+
+fn describe(crossing: Crossing) -> (Text, Style) {
+  :ran(run) = crossing else return ("Carried", look.muted)
+  points = look.signed(score.points(crossing))
+  ("{card.verdict(run.outcome).pad_end(8)}{points.pad_start(4)}", look.outcome_style(run.outcome))
+}
+
+fn draw_time_axis(edit frame: Frame, row: Int, minutes_per_column: Int) {
+  frame.put(plot_left - 1, row, "└" + "─".repeat(plot_width), look.muted)
+
+  // Ticks are on the hour, and far enough apart for the longest label.
+  end: Minute = plot_width * minutes_per_column
+  between = ((look.clock(end).size + 2) * minutes_per_column).round_up(60)
+  for tick in 0..end.ceil_div(between) {
+    column = plot_left + tick * between / minutes_per_column
+    frame.put(column, row, "┬", look.muted)
+    frame.put(column, row + 1, look.clock(tick * between), look.muted)
+  }
+}
