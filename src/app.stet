@@ -2,9 +2,11 @@
 import ./river { River }
 import ./trip { Trip }
 
-pub data App { trip: Trip }
+pub data App { trip: Trip, is_briefing: Bool = false }
 
-pub fn App.new(river_number: Int) -> App { App { trip: Trip.new(River.new(river_number)) } }
+pub fn App.new(river_number: Int) -> App {
+  App { trip: Trip.new(River.new(river_number)), is_briefing: true }
+}
 
 pub fn App.start_trip(edit self, river_number: Int) { @trip = Trip.new(River.new(river_number)) }
 

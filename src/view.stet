@@ -2,6 +2,7 @@
 import extra/term_ui as ui
 import extra/tui { Style }
 import ./app { App, random_river_number }
+import ./briefing
 import ./card
 import ./chart
 import ./gauge
@@ -26,7 +27,13 @@ pub fn show(edit app: App) {
       padding: margins,
       () => ui.column(width: :fixed(width), height: :fixed(height), () => {
         title_bar(app.trip)
-        if app.trip.stage is :finished { at_the_take_out(edit app) } else { on_the_river(edit app) }
+        if app.is_briefing {
+          at_the_briefing(edit app)
+        } else if app.trip.stage is :finished {
+          at_the_take_out(edit app)
+        } else {
+          on_the_river(edit app)
+        }
       }),
     )
   })
@@ -42,6 +49,14 @@ fn title_bar(trip: Trip) {
   })
 }
 
+fn at_the_briefing(edit app: App) {
+  briefing.show(app.trip.river)
+  ui.label("Space to the river   q quit ", style: look.key, align: :right)
+  if ui.is_pressed(:char(' ')) or ui.is_pressed(:enter) or ui.is_pressed(:escape) {
+    app.is_briefing = false
+  }
+}
+
 fn on_the_river(edit app: App) {
   gauge.show_river(app.trip)
   ui.row(height: :fixed(14), () => {
@@ -50,8 +65,9 @@ fn on_the_river(edit app: App) {
   })
 
   ui.column(height: :fixed(4), () => menu.show(app.trip))
-  ui.label("q quit ", style: look.muted, align: :right)
+  ui.label("? how to play   q quit ", style: look.muted, align: :right)
   menu.handle_keys(edit app.trip)
+  if ui.is_pressed(:char('?')) { app.is_briefing = true }
 }
 
 fn at_the_take_out(edit app: App) {

@@ -16,6 +16,9 @@ fn Player.press(edit self, keys: Str) -> Text {
 
 fn on_sample_river() -> Player { Player.new(App { trip: sample_trip([]) }) }
 
+// Past the briefing, and above the first rapid.
+fn on_river(number: Int) -> Player { Player.new(App { ..App.new(number), is_briefing: false }) }
+
 fn screen_after(keys: Str) -> Text {
   var player = on_sample_river()
   player.press(keys)
@@ -80,7 +83,7 @@ test "a key costs the minutes on the screen, or nothing if it isn't there" (
   number: Int,
   presses: List<Press>,
 ) {
-  var player = Player.new(App.new(number)), screen = player.press("")
+  var player = on_river(number), screen = player.press("")
   for press in presses {
     expected = player.app.trip.minute + (minutes_shown(screen, press.row) else 0)
     screen = player.press(press.key)
@@ -147,7 +150,7 @@ test "what a scouted card says of a line is what happens" (
   waits: Waits,
 ) {
   lane = each(0..3)
-  var player = Player.new(App.new(number))
+  var player = on_river(number)
   for _ in 0..carries {
     for action in [Action.carry, :paddle_on] { player.app.trip.act(action) }
   }
@@ -195,7 +198,7 @@ test "the trip ends with a score and a chart" {
 }
 
 test "a trip of many days still charts the water and the raft at every place" {
-  var player = Player.new(App.new(1))
+  var player = on_river(1)
   for _ in 0..20_000 { player.app.trip.act(:wait) }
   screen = player.press("c ".repeat(12))
   places = screen.lines().filter(line => line.contains("│"))
@@ -208,7 +211,7 @@ test "any trip can be finished, and the same keys give the same chart" (
   presses: List<Press>,
 ) {
   keys = presses.map(press => "{press.key}").join("") + "c  ".repeat(12)
-  var player = Player.new(App.new(number))
+  var player = on_river(number)
   ending = player.press(keys)
   expect ending.contains("Final score") and not ending.contains("…")
   expect ending.count("●") == 12 + 2  // The take-out and the legend have one each.
@@ -221,4 +224,16 @@ test "n starts a new river, but only once the trip is over" {
   var player = on_sample_river()
   expect player.press("cna").contains("Carried")
   expect player.press(" c n").contains("rapid 1 of 12")
+}
+
+test "the game opens on a briefing that fits the screen, and takes no moves" (number: Int) {
+  var player = Player.new(App.new(number))
+  screen = player.press("wsc")
+  expect screen.contains("the dam lets out") and not screen.contains("…")
+  expect player.press(" ").contains("rapid 1 of 12") and player.app.trip.minute == 0
+}
+
+test "? brings the briefing back, and leaving it isn't a move" {
+  expect screen_after("c?").contains("lets out 100 m³/s for 150 minutes")
+  expect screen_after("c? ") == screen_after("c")
 }

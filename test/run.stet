@@ -1,6 +1,6 @@
 // Types into the built program, PROGRAM, on a terminal of its own, and checks what it draws.
 //
-// Keep this to starting, a key or two and quitting. Test whole screens with a ui.Session.
+// It plays one trip from the briefing to the chart. Whole screens are tested in src/view.tests.
 import exec
 import net
 import settings
@@ -25,13 +25,17 @@ fn main() {
     input_permit: exec.any_input(),
   }
 
-  // To pass arguments, write "{program} ARG" in place of `program`.
   :started(child) = exec.start(program, options) else panic("it didn't start")
   terminal = Exec.stream(child, :input) else panic("it has no terminal")
   var screen = tui.Pane.new(80, 24, 0)
-  wait_for(terminal, edit screen, "08:00")
-  terminal.add("w".bytes)
-  wait_for(terminal, edit screen, "08:05")
+  wait_for(terminal, edit screen, "the dam lets out")
+  terminal.add(" w".bytes)
+  wait_for(terminal, edit screen, "08:05   Score 0")
+
+  terminal.add("s".bytes)
+  wait_for(terminal, edit screen, "needs")
+  terminal.add("c ".repeat(12).bytes)
+  wait_for(terminal, edit screen, "Final score 0")
   terminal.add("q".bytes)
 
   // Read to the end, since it can't end while the terminal's buffer is full.
