@@ -11,3 +11,18 @@
 4. The release travels downstream and spreads out, so I can outrun it or be left behind it.
 5. The same river and the same choices give me the same trip.
 6. I'm never stuck: I can always reach the take-out, and get my score and chart there.
+
+## Other rules that a player would notice
+- The gates open at 08:00, with the raft already above the first rapid, 1 km down. The water takes 12 minutes to get there.
+- The release's front takes 12 minutes a kilometer and its tail 16. Without it the river carries 10 m³/s, which is too little for any line.
+- A run is decided by the flow in the minute that it starts, and the time to paddle on by the flow where and when the raft leaves: 18 minutes a kilometer at the base flow, and about 6 at the crest.
+- Below a line's range the raft scrapes, and below 70% of its low end it pins. Above the range it swamps, and above 120% of its high end it flips.
+- The class is I, plus one for each line that would scrape or swamp and two for each that would pin or flip, up to V.
+- A rapid is scouted once. Its report then follows the flow for as long as the raft waits there.
+- The raft can wait only above a rapid. There's no nightfall and no limit on waiting, and a time on a later day reads like 02:00+1d.
+- A clean run scores its flow plus 10 for each class, a pin or a flip loses 50, and anything else scores 0. The finishing time doesn't count.
+- Recovering takes 15 minutes after a scrape or a swamping, 35 after a flip and 45 after a pin.
+- The ranks begin at 0, 300, 800, 1150 and 1400 points.
+- Any 64-bit whole number is a river. A random one is from 1 to 99999.
+- A terminal that's smaller than 80 by 24 takes no key but quit, so that no move is made with its cost cut off.
+- Nothing is saved, and q quits at once.
