@@ -62,9 +62,22 @@ pub fn Trip.report(self, side: Side) -> Report? {
     (report.outcome == :clean) == (report.line.low <= @flow() <= report.line.high)
   }
 
+  // The range is right for every flow that may come, and not just for the present one.
+  claim if result is some(report) { report.line == @river.rapids[@stop].lines[Int(side)] }
+
   if @stage is not :scouted { return none }
   line = @rapid().line(side)
   Report { line, outcome: line.outcome(@flow()) }
+}
+
+// A guide who scouts and then waits, however long, can rely on the range that they were first
+// shown.
+pub proof fn a_scouted_range_holds(earlier: Trip, later: Trip, side: Side) {
+  require earlier.river == later.river and earlier.stop == later.stop
+
+  claim if earlier.report(side) is some(shown) and later.report(side) is some(now) {
+    (now.outcome == :clean) == (shown.line.low <= later.flow() <= shown.line.high)
+  }
 }
 
 pub table recovery_minutes(outcome: Outcome) -> Int {
@@ -119,6 +132,11 @@ pub fn Trip.act(edit self, action: Action) uses nothing {
       and run.outcome == report.outcome
       and (@stage is :below) == (report.outcome == :clean)
   }
+
+  // Scouting gives a report, and waiting keeps it, so both leave the raft where it is.
+  claim if succeeds and action is :scout { @stage is :scouted }
+  claim if action is :wait { @stage == before.stage }
+  claim if action is not :paddle_on { @stop == before.stop }
 
   // Every action but waiting brings the take-out nearer.
   claim if succeeds and action is not :wait { @most_moves_left() < before.most_moves_left() }
