@@ -19,6 +19,25 @@ pub fn points(crossing: Crossing) -> Int {
 
 pub fn total(trip: Trip) -> Int { trip.crossings.sum(crossing => points(crossing)) }
 
+// The score starts at 0, and changes only by the points of each new crossing.
+pub proof fn each_crossing_counts_once(earlier: Trip, later: Trip, crossing: Crossing) {
+  claim if earlier.crossings.is_empty() { total(earlier) == 0 }
+  claim if later.crossings == earlier.crossings { total(later) == total(earlier) }
+  claim if later.crossings == earlier.crossings + [crossing] {
+    total(later) == total(earlier) + points(crossing)
+  }
+}
+
+// Points that were won stay won: the score falls only if a later run ends in a pin or a flip.
+pub proof fn only_a_wreck_lowers_the_score(earlier: Trip, later: Trip) {
+  require earlier.crossings.is_prefix_of(later.crossings)
+  require every crossing in later.crossings[earlier.crossings.size..] {
+    not (crossing is :ran(run) and run.outcome is :pinned | :flipped)
+  }
+
+  claim total(later) >= total(earlier)
+}
+
 pub fn rank(score: Int) -> Str {
   if score >= 1400 { return "River legend" }
   if score >= 1150 { return "Head guide" }

@@ -37,8 +37,19 @@ pub type Trip {
   claim @crossings.size == if @stage is :unscouted | :scouted { @stop } else { @stop + 1 }
   claim if @stage is :finished { @crossings.size == @river.rapids.size }
   claim if @stage is :in_trouble(outcome) { outcome != :clean }
+  // Nothing that has happened is ever rewritten.
+  claim every method {
+    @river == old @river
+      and (old @crossings).is_prefix_of(@crossings)
+      and (old @log).is_prefix_of(@log)
+  }
 
-pub fn Trip.new(take river: River) -> Trip { Trip { river } }
+pub fn Trip.new(take river: River) -> Trip {
+  claim result.river == old river and result.minute == 0
+  claim result.stop == 0 and result.stage is :unscouted and result.log.is_empty()
+
+  Trip { river }
+}
 
 pub fn Trip.rapid(self) -> read Rapid { @river.rapids[@stop] }
 
@@ -116,14 +127,37 @@ pub fn Trip.act(edit self, action: Action) uses nothing {
   claim fails == (before.minutes_for(action) is none)
   claim if fails { identical(self, before) }
   claim if before.minutes_for(action) is some(shown) { @minute == before.minute + shown }
-  claim @river == before.river
+
+  // The log, which the chart is drawn from, gains just this action.
+  claim if before.minutes_for(action) is some(shown) {
+    @log == before.log + [Step { action, stop: before.stop, start: before.minute, minutes: shown }]
+  }
 
   // A run is decided by the flow at that place, in the minute that it starts.
   claim if succeeds and action is :run(side) {
     @crossings.last() is some(:ran(run))
+      and run.side == side
       and run.flow == before.river.release.flow_at(before.rapid().place, before.minute)
       and run.outcome == before.rapid().line(side).outcome(run.flow)
       and run.class == before.rapid().glance(run.flow).class
+      and @stage == if run.outcome == :clean { Stage.below } else { :in_trouble(run.outcome) }
+  }
+
+  // A carry is always safe, and only a run or a carry gets the raft past a rapid.
+  claim if succeeds and action is :carry {
+    @crossings.last() is some(:carried) and @stage is :below
+  }
+
+  claim if action is not :run(_) | :carry { @crossings == before.crossings }
+  claim if succeeds and action is :recover { @stage is :below }
+
+  // Paddling on leads to the next rapid, which has yet to be scouted, or else to the take-out.
+  claim if succeeds and action is :paddle_on {
+    if before.stop + 1 < @river.rapids.size {
+      @stop == before.stop + 1 and @stage is :unscouted
+    } else {
+      @stage is :finished
+    }
   }
 
   // It goes as the scout said, and a line that was reported clean never leaves me in trouble.
