@@ -1,7 +1,7 @@
 // A trip down a river: what the guide may do, what it costs and what comes of it.
 import ./rapid { Class, Line, Outcome, Rapid, Side }
 import ./river { River }
-import ./water { Flow, Minute, Place, Pulse }
+import ./water { Flow, Minute, Place, Pulse, base_flow }
 
 pub const wait_minutes = 5
 
@@ -67,6 +67,19 @@ pub fn Trip.pulse(self) -> Pulse { @river.release.pulse_at(@place()) }
 
 pub fn Trip.flow(self) -> Flow { @pulse().flow(@minute) }
 
+// The claims below, and the screen, take the raft's surroundings from those helpers. So this says
+// what they give in terms of the river alone, where a slip in one of them can't hide.
+pub proof fn knows_where_it_is(trip: Trip) {
+  spec rapids = trip.river.rapids
+  spec here = if trip.stage is :finished { trip.river.take_out } else { rapids[trip.stop].place }
+  claim trip.rapid() == rapids[trip.stop] and trip.place() == here
+  claim trip.is_above_rapid() == (trip.crossings.size == trip.stop)
+  claim trip.pulse() == trip.river.release.pulse_at(here)
+  claim trip.flow() == trip.river.release.flow_at(here, trip.minute)
+  claim trip.next_place()
+    == if trip.stop + 1 < rapids.size { rapids[trip.stop + 1].place } else { trip.river.take_out }
+}
+
 pub fn Trip.report(self, side: Side) -> Report? {
   claim (result is not none) == (@stage is :scouted)
   claim if result is some(report) {
@@ -101,6 +114,13 @@ pub table recovery_minutes(outcome: Outcome) -> Int {
 // A kilometer takes 18 minutes at the base flow, and about 6 at the crest. The pulse takes 12 to
 // 16, so a raft on good water gains on it, and one on a dry river doesn't.
 fn paddle_minutes(distance: Int, flow: Flow) -> Int {
+  proved require distance > 0 and flow >= base_flow
+
+  // It's 5 + 130 / flow minutes a kilometer, rounded up to a whole minute.
+  claim 10 * flow * (result - 1) < distance * (5 * flow + 130) <= 10 * flow * result
+  claim if flow == base_flow { 18 * distance <= 10 * result < 18 * distance + 10 }
+  claim if flow >= 65 { 5 * distance < 10 * result < 7 * distance + 10 }
+
   (distance * (5 * flow + 130)).ceil_div(10 * flow)
 }
 
@@ -108,6 +128,8 @@ fn paddle_minutes(distance: Int, flow: Flow) -> Int {
 // it.
 pub fn Trip.minutes_for(self, action: Action) -> Int? {
   claim if result is some(minutes) { minutes >= 1 }
+  claim (result is not none) == @offers(action)
+  claim if result is some(minutes) { minutes == @price(action) }
 
   match (action, @stage) {
     (:run(_), :unscouted | :scouted) => @rapid().run_minutes
@@ -117,6 +139,29 @@ pub fn Trip.minutes_for(self, action: Action) -> Int? {
     (:recover, :in_trouble(outcome)) => recovery_minutes(outcome)
     (:paddle_on, :below) => paddle_minutes(@next_place() - @place(), @flow())
     else => none
+  }
+}
+
+// The menu and its prices, as README.md and NOTES.md give them.
+spec fn Trip.offers(self, action: Action) -> Bool {
+  match action {
+    :run(_) | :carry | :wait => @crossings.size == @stop
+    :scout => @stage is :unscouted
+    :recover => @stage is :in_trouble(_)
+    :paddle_on => @stage is :below
+  }
+}
+
+spec fn Trip.price(self, action: Action) -> Int {
+  match action {
+    :run(_) => @rapid().run_minutes
+    :scout => @rapid().scout_minutes
+    :carry => @rapid().carry_minutes
+    :wait => 5
+    :recover if @stage is :in_trouble(:pinned) => 45
+    :recover if @stage is :in_trouble(:flipped) => 35
+    :recover => 15
+    :paddle_on => paddle_minutes(@next_place() - @place(), @flow())
   }
 }
 

@@ -9,6 +9,21 @@ test "running before the water comes pins the raft, which has to be freed" {
   expect trip.stage == :below and trip.minute == 48
 }
 
+test "recovering takes 15 minutes after a scrape or a swamping, 35 after a flip and 45 after a pin" {
+  (actions, mishap, minutes) = each<(List<Action>, Outcome, Int)>(
+    ([:scout, :run(:right)], :scraped, 15),
+    ([:scout, :wait, :run(:middle)], :swamped, 15),
+    ([:scout, :run(:left)], :flipped, 35),
+    ([:run(:left)], :pinned, 45),
+  )
+  var trip = sample_trip(actions)
+  expect trip.stage == :in_trouble(mishap)
+
+  began = trip.minute
+  trip.act(:recover)
+  expect trip.minute == began + minutes
+}
+
 test "a scout's report follows the water, and is forgotten at the next rapid" {
   expect sample_trip([]).report(:left) is none
   expect sample_trip([:scout]).report(:middle)?.outcome == :clean
