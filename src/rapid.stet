@@ -25,6 +25,12 @@ pub fn Line.outcome(self, flow: Flow) -> Outcome {
   claim (result.rocks > 0) == (flow < @low)
   claim (result.waves > 0) == (flow > @high)
 
+  // It takes less than 70% of the low end to pin a raft, and more than 120% of the high to flip it.
+  claim (result == :pinned) == (100 * flow < 70 * @low)
+  claim (result == :scraped) == (70 * @low <= 100 * flow < 100 * @low)
+  claim (result == :swamped) == (100 * @high < 100 * flow <= 120 * @high)
+  claim (result == :flipped) == (100 * flow > 120 * @high)
+
   if flow * 10 < @low * 7 { return :pinned }
   if flow < @low { return :scraped }
   if flow <= @high { return :clean }
@@ -53,7 +59,15 @@ pub data Rapid {
   carry_minutes: TaskMinutes,
 }
 
-pub fn Rapid.line(self, side: Side) -> Line { @lines[Int(side)] }
+pub fn Rapid.line(self, side: Side) -> Line {
+  claim result == match side {
+    :left => @lines[0]
+    :middle => @lines[1]
+    :right => @lines[2]
+  }
+
+  @lines[Int(side)]
+}
 
 // Whitewater's classes I to V.
 pub type Class = Int where 1 <= it <= 5
@@ -70,6 +84,13 @@ pub fn Rapid.glance(self, flow: Flow) -> Glance {
   claim any line in @lines { line.outcome(flow).rocks == result.rocks }
   claim any line in @lines { line.outcome(flow).waves == result.waves }
   claim (result.class == 1) == every line in @lines { line.outcome(flow) == :clean }
+
+  // The class and the worst hints, worked out from how the three runs would end.
+  spec nuisances = @lines.count(line => line.outcome(flow) is :scraped | :swamped)
+  spec wrecks = @lines.count(line => line.outcome(flow) is :pinned | :flipped)
+  claim result.class == min(1 + nuisances + 2 * wrecks, 5)
+  claim (result.rocks == 2) == any line in @lines { line.outcome(flow) == :pinned }
+  claim (result.waves == 2) == any line in @lines { line.outcome(flow) == :flipped }
 
   left = @line(:left).outcome(flow)
   middle = @line(:middle).outcome(flow)

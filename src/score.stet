@@ -8,6 +8,8 @@ pub const wreck_penalty = 50
 pub fn points(crossing: Crossing) -> Int {
   claim (result > 0) == (crossing is :ran(run) and run.outcome == :clean)
   claim (result < 0) == (crossing is :ran(run) and run.outcome is :pinned | :flipped)
+  claim if crossing is :ran(run) and result > 0 { result == run.flow + 10 * run.class }
+  claim if result < 0 { result == -50 }
 
   :ran(run) = crossing else return 0
   match run.outcome {

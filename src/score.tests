@@ -18,7 +18,15 @@ test "the total adds up every rapid" {
   expect total(sample_trip([:run(:left), :recover, :paddle_on, :carry])) == -50
 }
 
-test "each rank begins at its score" {
-  expect [-1, 0, 299, 300, 800, 1150, 1399, 1400].map(score => "{rank(score)}").join(", ")
-    == "Driftwood, Hiker with a boat, Hiker with a boat, Trainee, Guide, Head guide, Head guide, River legend"
+test rank {
+  -1   => "Driftwood"
+  0    => "Hiker with a boat"
+  299  => "Hiker with a boat"
+  300  => "Trainee"
+  799  => "Trainee"
+  800  => "Guide"
+  1149 => "Guide"
+  1150 => "Head guide"
+  1399 => "Head guide"
+  1400 => "River legend"
 }

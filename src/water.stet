@@ -31,6 +31,14 @@ pub type Phase = ahead | rising | cresting | falling | behind
 // Each part of the pulse has its own pace, from 12 minutes a kilometer at the front to 16 at the
 // tail. That's what spreads it.
 pub fn Release.pulse_at(self, place: Place) -> Pulse {
+  // The front leaves as the gates open, and the tail once they've shut.
+  claim 10 * result.arrives <= 12 * place < 10 * (result.arrives + 1)
+  spec tail_minutes = result.gone - (@minutes + gate_minutes)
+  claim 10 * tail_minutes <= 16 * place < 10 * (tail_minutes + 1)
+
+  // The crest is the whole release at the dam, and never more than that.
+  claim result.crest <= 10 + @flow and if place == 0 { result.crest == 10 + @flow }
+
   arrives = place * 12 / 10
   crests = gate_minutes + place * 13 / 10
   ebbs = @minutes + place * 12 / 10
@@ -42,6 +50,10 @@ pub fn Release.pulse_at(self, place: Place) -> Pulse {
 }
 
 pub fn Pulse.phase(self, minute: Minute) -> Phase {
+  claim (result == :ahead) == (minute <= @arrives) and (result == :behind) == (minute >= @gone)
+  claim (result == :cresting) == (@crests <= minute <= @ebbs)
+  claim (result == :rising) == (@arrives < minute < @crests)
+
   if minute <= @arrives { return :ahead }
   if minute < @crests { return :rising }
   if minute <= @ebbs { return :cresting }
@@ -62,10 +74,26 @@ pub fn Pulse.flow(self, minute: Minute) -> Flow {
   }
 }
 
+// The water never drops on its way up to the crest, and never comes back afterward.
+pub proof fn rises_once_and_falls_once(pulse: Pulse, earlier: Minute, later: Minute) {
+  require earlier <= later
+
+  claim if later <= pulse.ebbs { pulse.flow(earlier) <= pulse.flow(later) }
+  claim if earlier >= pulse.crests { pulse.flow(earlier) >= pulse.flow(later) }
+}
+
 // The highest flow anywhere, which is at the dam.
 pub fn Release.peak(self) -> Flow { base_flow + @flow }
 
-pub fn Release.flow_at(self, place: Place, minute: Minute) -> Flow { @pulse_at(place).flow(minute) }
+pub fn Release.flow_at(self, place: Place, minute: Minute) -> Flow {
+  claim 10 <= result <= @peak()
+
+  // A raft that's faster than the front, or slower than the tail, has none of the release.
+  claim if 10 * minute <= 12 * place { result == 10 }
+  claim if 10 * (minute - @minutes - gate_minutes) >= 16 * place { result == 10 }
+
+  @pulse_at(place).flow(minute)
+}
 
 // A kilometer or more downstream, the water comes later, lasts longer and stands no higher.
 pub proof fn travels_and_spreads(release: Release, upstream: Place, downstream: Place) {
