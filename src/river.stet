@@ -1,7 +1,7 @@
 // Makes a river from its number: the day's release, the rapids and the take-out.
 import random { Rng }
 import ./rapid { Line, Rapid, Side, Tip }
-import ./water { Flow, Place, Release }
+import ./water { Flow, Minute, Place, Pulse, Release, base_flow }
 
 const rapid_count = 12
 
@@ -17,11 +17,42 @@ pub data River { number: Int, release: Release, rapids: List<Rapid>, take_out: P
     and (every i in 1..rapids.size { rapids[i - 1].place < rapids[i].place })
     and (every rapid in rapids { rapid.place < take_out })
 
+// The guidebook names the one line that needs the most water, or that can take the least.
+spec fn has_true_tip(rapid: Rapid) -> Bool {
+  every other: Side {
+    match rapid.tip {
+      :rockiest(side) => other == side or rapid.line(side).low > rapid.line(other).low
+      :biggest_waves(side) => other == side or rapid.line(side).high < rapid.line(other).high
+    }
+  }
+}
+
+// No line is clean without the release, and one is clean at some minute while it passes.
+spec fn suits_the_release(rapid: Rapid, pulse: Pulse) -> Bool {
+  (every line in rapid.lines { line.low > base_flow }) and any line in rapid.lines {
+    any minute: Minute { line.low <= pulse.flow(minute) <= line.high }
+  }
+}
+
 pub fn River.new(number: Int) -> River uses nothing {
+  claim never panics
+  claim result.number == number and result.rapids.size == 12 and result.rapids[0].place == 10
+  claim every rapid in result.rapids {
+    has_true_tip(rapid) and suits_the_release(rapid, result.release.pulse_at(rapid.place))
+  }
+
   var rng = random.new(number), rapids = List<Rapid>(), place = 10
   release = Release { minutes: 15 * rng.between(8, 10), flow: 5 * rng.between(18, 24) }
-  for name in rng.sample(names, rapid_count) {
-    rapids.push(new_rapid(edit rng, name, place, release.pulse_at(place).crest))
+  for at, name in rng.sample(names, rapid_count) {
+    invariant rapids.size == at and 10 <= place <= 10 + 32 * at
+    invariant if at > 0 { rapids[0].place == 10 } else { place == 10 }
+    invariant every rapid in rapids { rapid.place < place }
+    invariant every i in 1..rapids.size { rapids[i - 1].place < rapids[i].place }
+    invariant every rapid in rapids {
+      has_true_tip(rapid) and suits_the_release(rapid, release.pulse_at(rapid.place))
+    }
+
+    rapids.push(new_rapid(edit rng, name, place, release.pulse_at(place)))
     place += rng.between(18, 32)
   }
 
@@ -31,10 +62,18 @@ pub fn River.new(number: Int) -> River uses nothing {
 // Every rapid has a deep line that's good early and gets the biggest waves, a shallow one that
 // needs the most water, and one in between. They're sized to the crest, so that the choice matters
 // all the way down the river.
-fn new_rapid(edit rng: Rng, name: Str, place: Place, crest: Flow) -> Rapid {
+fn new_rapid(edit rng: Rng, name: Str, place: Place, pulse: Pulse) -> Rapid {
+  proved require 65 <= pulse.crest <= 130 and pulse.crests - pulse.arrives >= 10
+
+  claim result.place == place and has_true_tip(result) and suits_the_release(result, pulse)
+
+  crest = pulse.crest
   deep = new_line(edit rng, crest, low: (18, 38), high: (55, 84))
   between = new_line(edit rng, crest, low: (42, 66), high: (88, 112))
   shallow = new_line(edit rng, crest, low: (70, 115), high: (120, 150))
+
+  // The deep line's range is too wide for the rising water to step over.
+  proof water.rise_passes_near(pulse, deep.low)
 
   var sides: [Side; 3] = [:left, :middle, :right], lines = [between; 3]
   rng.shuffle(edit sides)

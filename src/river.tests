@@ -3,6 +3,31 @@ test "a number always makes the same river, and the next number another" (number
   expect River.new(number).rapids != River.new(Int(number) + 1).rapids
 }
 
+// Players pass rivers on by number, so only a deliberate retuning may change these.
+test "river 1 is the river that it has always been" {
+  river = River.new(1)
+  expect river.release == Release { minutes: 150, flow: 105 } and river.take_out == 335
+  expect river.rapids[0] == Rapid {
+    name: "Maytag",
+    place: 10,
+    lines: [Line { low: 81, high: 136 }, Line { low: 49, high: 113 }, Line { low: 33, high: 91 }],
+    tip: :biggest_waves(:right),
+    run_minutes: 3,
+    scout_minutes: 31,
+    carry_minutes: 39,
+  }
+
+  expect river.rapids[11] == Rapid {
+    name: "Tax Collector",
+    place: 306,
+    lines: [Line { low: 51, high: 95 }, Line { low: 66, high: 123 }, Line { low: 30, high: 53 }],
+    tip: :rockiest(:middle),
+    run_minutes: 2,
+    scout_minutes: 37,
+    carry_minutes: 45,
+  }
+}
+
 test "a river has twelve rapids, each with its own name" (number: Int) {
   expect Set.of(River.new(number).rapids.map(rapid => rapid.name)).size == 12
 }

@@ -21,10 +21,18 @@ type ReleaseFlow = Int where 60 <= it <= 150
 // The dam adds `flow` to the river for `minutes`.
 pub data Release { minutes: ReleaseMinutes, flow: ReleaseFlow }
 
+// The longest release has passed the farthest place by minute 890.
+type PulseMinute = Int where 0 <= it <= 890
+
 // How a release passes one place. The flow climbs from `arrives` until `crests`, holds at `crest`
 // until `ebbs`, and is back to the base flow when it's `gone`.
-pub data Pulse { arrives: Minute, crests: Minute, ebbs: Minute, gone: Minute, crest: Flow }
-  where arrives < crests <= ebbs < gone and crest > base_flow
+pub data Pulse {
+  arrives: PulseMinute,
+  crests: PulseMinute,
+  ebbs: PulseMinute,
+  gone: PulseMinute,
+  crest: Flow,
+} where arrives < crests <= ebbs < gone and crest > base_flow
 
 pub type Phase = ahead | rising | cresting | falling | behind
 
@@ -80,6 +88,23 @@ pub proof fn rises_once_and_falls_once(pulse: Pulse, earlier: Minute, later: Min
 
   claim if later <= pulse.ebbs { pulse.flow(earlier) <= pulse.flow(later) }
   claim if earlier >= pulse.crests { pulse.flow(earlier) >= pulse.flow(later) }
+}
+
+// A rise of ten minutes or more comes within a tenth of the crest of every flow on its way.
+pub proof fn rise_passes_near(pulse: Pulse, flow: Flow) {
+  require pulse.crests - pulse.arrives >= 10 and base_flow < flow <= pulse.crest
+
+  claim any minute: Minute { flow <= pulse.flow(minute) <= flow + pulse.crest / 10 }
+
+  // The first minute that has at least that flow is the one.
+  spec rise = pulse.crests - pulse.arrives
+  spec height = pulse.crest - base_flow
+  spec after = ((flow - base_flow) * rise).ceil_div(height)
+  prove 0 < after <= rise
+  prove (flow - base_flow) * rise <= height * after < (flow - base_flow) * rise + height
+  prove height <= (pulse.crest / 10 + 1) * rise
+  prove flow - base_flow <= height * after / rise <= flow - base_flow + pulse.crest / 10
+  prove pulse.flow(pulse.arrives + after) == base_flow + height * after / rise
 }
 
 // The highest flow anywhere, which is at the dam.
