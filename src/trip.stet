@@ -113,7 +113,7 @@ pub table recovery_minutes(outcome: Outcome) -> Int {
 
 // A kilometer takes 18 minutes at the base flow, and about 6 at the crest. The pulse takes 12 to
 // 16, so a raft on good water gains on it, and one on a dry river doesn't.
-fn paddle_minutes(distance: Int, flow: Flow) -> Int {
+fn paddle_minutes(distance: Place, flow: Flow) -> Int {
   proved require distance > 0 and flow >= base_flow
 
   // It's 5 + 130 / flow minutes a kilometer, rounded up to a whole minute.
@@ -168,6 +168,10 @@ spec fn Trip.price(self, action: Action) -> Int {
 pub type NotOnOffer { action: Action }
 
 pub fn Trip.act(edit self, action: Action) uses nothing {
+  // The screen undoes a move that panics, which could strand the raft.
+  claim never panics except [clock_is_full]
+  claim terminates
+
   spec before = old self
   claim fails == (before.minutes_for(action) is none)
   claim if fails { identical(self, before) }
@@ -240,9 +244,12 @@ pub fn Trip.act(edit self, action: Action) uses nothing {
     :paddle_on => (@stop, @stage) = (@stop + 1, :unscouted)
   }
 
-  @minute += minutes
+  @minute = @minute.checked_add(minutes) else clock_is_full()
   @log.push(step)
 }
+
+// There's no limit on waiting, but it would take over 10^18 waits to get here.
+fn clock_is_full() -> never { panic("the clock can't count any more minutes") }
 
 fn run_line(rapid: Rapid, side: Side, flow: Flow) -> Run {
   Run { side, flow, class: rapid.glance(flow).class, outcome: rapid.line(side).outcome(flow) }
