@@ -1,23 +1,11 @@
-// A Session runs the view with no terminal.
+// The keys, and screens that were worked out by hand. Each part of the screen also has tests of its
+// own, which read it all through whole trips.
+import ./player { Player, on_river }
 import ./rapid { Side }
 import ./samples { sample_trip }
 import ./trip { Action }
 
-type Player { app: App, session: ui.Session }
-
-fn Player.new(take app: App) -> Player { Player { app, session: ui.Session.new((80, 24)) } }
-
-// Types these keys, and returns the text on the screen afterward.
-fn Player.press(edit self, keys: Str) -> Text {
-  @session.send_keys(keys)
-  edit app = @app
-  @session.render((edit provider) => with ui.View = edit provider { show(edit app) }).text()
-}
-
 fn on_sample_river() -> Player { Player.new(App { trip: sample_trip([]) }) }
-
-// Past the briefing, and above the first rapid.
-fn on_river(number: Int) -> Player { Player.new(App { ..App.new(number), is_briefing: false }) }
 
 fn screen_after(keys: Str) -> Text {
   var player = on_sample_river()

@@ -1,0 +1,113 @@
+// Reads the card on every screen of whole trips. The wording is spelled out again here, so that a
+// slip in one of the card's tables shows.
+import ./player { Sight, on_the_way, trip_count }
+
+fn card_row(sight: Sight, row: Int) -> Text { "{sight.cells(6 + row, 2, 48).trim()}" }
+
+fn lane_row(sight: Sight, side: Side, row: Int) -> Text {
+  "{sight.cells(10 + row, 2 + 16 * Int(side), 16).trim()}"
+}
+
+table Wording | hazard: Str     | verdict: Str | story: Str      | drawn_with: Str {
+  clean       | "Clean"         | "Clean!"     | "whooping"      | "/"
+  scraped     | "Rocks: scrape" | "Scraped!"   | "grind over"    | "▂"
+  pinned      | "Rocks: pin"    | "Pinned!"    | "wraps around"  | "█"
+  swamped     | "Waves: swamp"  | "Swamped!"   | "wallow"        | "^^^"
+  flipped     | "Waves: flip"   | "Flipped!"   | "wall of water" | "@"
+}
+
+fn wording(outcome: Outcome) -> Wording {
+  Wording.from_name(outcome.name) else panic("every outcome has its wording")
+}
+
+// Each lane has its own line's range, and the hazard that this flow gives it.
+fn expect_lanes(sight: Sight, flow: Int) {
+  for side in Side.all {
+    line = sight.trip.rapid().line(side)
+    expected = wording(line.outcome(flow))
+    picture = List.filled_by(5, row => lane_row(sight, side, row)).join("\n")
+    expect Wording.all.filter(kind => picture.contains(kind.drawn_with)) == [expected]
+    expect lane_row(sight, side, 5) == side.name
+    expect lane_row(sight, side, 6) == expected.hazard
+    expect lane_row(sight, side, 7) == "needs {line.low}-{line.high}"
+  }
+}
+
+test "the card names the rapid that the raft is at" {
+  for sight in on_the_way(each(0..trip_count)) {
+    title = "╭ {sight.trip.rapid().name}, rapid {sight.trip.stop + 1} of 12 ─"
+    expect sight.rows[5].starts_with(title)
+  }
+}
+
+test "the class and the hints say what the three runs would meet now" {
+  for sight in on_the_way(each(0..trip_count)) {
+    if not sight.trip.is_above_rapid() { continue }
+    runs = sight.trip.rapid().lines.map(line => line.outcome(sight.trip.flow()))
+
+    danger = runs.count(run => run != :clean) + runs.count(run => run is :pinned | :flipped)
+    classes = ["I, easy", "II, lively", "III, tricky", "IV, hard", "V, fearsome"]
+    expect card_row(sight, 0) == "Class {classes[min(danger, 4)]}"
+
+    expect card_row(sight, 1)
+      == if runs.has(:pinned) {
+        "Rocks  Bare boulders stand in the way."
+      } else if runs.has(:scraped) {
+        "Rocks  Some lurk just under the surface."
+      } else {
+        "Rocks  All deep under water."
+      }
+
+    expect card_row(sight, 2)
+      == if runs.has(:flipped) {
+        "Waves  A roar, and spray over the horizon."
+      } else if runs.has(:swamped) {
+        "Waves  Whitecaps, enough to fill a raft."
+      } else {
+        "Waves  Nothing is breaking."
+      }
+  }
+}
+
+test "the book names the line that needs the most water, or the one that can take the least" {
+  for sight in on_the_way(each(0..trip_count)) {
+    if not sight.trip.is_above_rapid() { continue }
+    here = sight.trip.rapid()
+    rockiest = Side.all.max_by(side => here.line(side).low) else panic("there are three sides")
+    wildest = Side.all.min_by(side => here.line(side).high) else panic("there are three sides")
+    expect card_row(sight, 3) == match here.tip {
+      :rockiest(_) => "Book   \"The {rockiest.name} line is the rockiest.\""
+      :biggest_waves(_) => "Book   \"The {wildest.name} line has the biggest waves.\""
+    }
+  }
+}
+
+test "the lanes give nothing away until they're scouted, and then they're true" {
+  for sight in on_the_way(each(0..trip_count)) {
+    if sight.trip.stage is :scouted { expect_lanes(sight, sight.trip.flow()) }
+    if sight.trip.stage is not :unscouted { continue }
+    for side in Side.all {
+      expect lane_row(sight, side, 2) == "░░░░░ ?? ░░░░░"
+      expect lane_row(sight, side, 6) == "not scouted" and lane_row(sight, side, 7) == ""
+    }
+  }
+}
+
+test "below a rapid, the card shows the crossing as it was, whatever the water does next" {
+  for sight in on_the_way(each(0..trip_count)) {
+    if sight.trip.is_above_rapid() { continue }
+    crossing = sight.trip.crossings.last() else panic("the rapid has been crossed")
+    :ran(run) = crossing else {
+      expect card_row(sight, 0) == "Carried. 0 points"
+      continue
+    }
+
+    expected = wording(run.outcome)
+    sign = if run.outcome == :clean { "+" } else { "" }
+    expect card_row(sight, 0) == "{expected.verdict} {sign}{score.points(crossing)} points"
+    expect card_row(sight, 1) == "You ran the {run.side.name} line on {run.flow} m³/s."
+    expect "{card_row(sight, 2)} {card_row(sight, 3)}".contains(expected.story)
+    expect Side.all.filter(side => lane_row(sight, side, 2).contains("(=o=)")) == [run.side]
+    expect_lanes(sight, run.flow)
+  }
+}
