@@ -22,13 +22,19 @@ pub fn Player.press(edit self, keys: Str) -> Text {
 pub fn on_river(number: Int) -> Player { Player.new(App { ..App.new(number), is_briefing: false }) }
 
 // A screen, and the trip that it has to be true to.
-pub data Sight { trip: Trip, rows: List<Text> }
+pub data Sight { trip: Trip, rows: List<Text>, grid: List<List<Char>> }
 
-// The text in these cells of a row, which is blank past the row's end.
+pub fn Sight.new(take trip: Trip, screen: Str) -> Sight {
+  rows = screen.lines().map(row => "{row}")
+  Sight { trip, grid: rows.map(row => row.char_list()), rows }
+}
+
+// A row is blank past its end.
+pub fn Sight.cell(self, row: Int, column: Int) -> Char { @grid[row].get(column) else ' ' }
+
 pub fn Sight.cells(self, row: Int, column: Int, width: Int) -> Text {
-  chars = @rows[row].char_list()
   var text = ""
-  for at in column..column + width { text.push_char(chars.get(at) else ' ') }
+  for at in column..column + width { text.push_char(@cell(row, at)) }
   text
 }
 
@@ -43,8 +49,8 @@ pub fn whole_trip(number: Int) -> List<Sight> {
   // One guide sleeps through the release.
   var keys = if number == 0 { "w".repeat(150) } else { "" }
   loop {
-    rows = player.press(keys).lines().map(row => "{row}")
-    sights.push(Sight { trip: player.app.trip, rows })
+    screen = player.press(keys)
+    sights.push(Sight.new(player.app.trip, screen))
     if player.app.trip.stage is :finished { return sights }
     keys = key_for(
       choose(player.app.trip, edit rng, skill: number % 10, is_hurried: number >= trip_count / 2)

@@ -1,0 +1,77 @@
+// Reads both views of the water on every screen of whole trips.
+import ./player { Sight, on_the_way, trip_count }
+
+fn gauge_row(sight: Sight, row: Int) -> Text { "{sight.cells(6 + row, 54, 24).trim()}" }
+
+// A bar's height in eighths of a cell. It has to stand on the bottom row, with no gaps.
+fn bar_height(sight: Sight, column: Int, top: Int, rows: Int) -> Int {
+  var height = 0
+  for level in 0..rows {
+    cell = sight.cell(top + rows - 1 - level, column)
+    filled = if cell == ' ' { 0 } else { Int(cell) - Int('▁') + 1 }
+    expect 0 <= filled <= 8 and (filled == 0 or height == 8 * level)
+    height += filled
+  }
+
+  height
+}
+
+// A full bar is the flow at the dam while the gates are open.
+fn height_for(trip: Trip, place: Place, minute: Minute, rows: Int) -> Int {
+  release = trip.river.release
+  release.flow_at(place, minute) * 8 * rows / release.flow_at(0, 60)
+}
+
+test "the gauge gives the flow at the raft, and which way it's going" {
+  for sight in on_the_way(each(0..trip_count)) {
+    (trip, pulse) = (sight.trip, sight.trip.pulse())
+    expect sight.rows[5].contains("╭ Water at km {trip.place() / 10}.{trip.place() % 10} ─")
+
+    words = ["not here yet", "rising", "at the crest", "falling", "left behind"]
+    passed = [pulse.arrives + 1, pulse.crests, pulse.ebbs + 1, pulse.gone].count(
+      minute => minute <= trip.minute
+    )
+    expect gauge_row(sight, 0) == "{trip.flow()} m³/s, {words[passed]}"
+  }
+}
+
+test "the timetable is for the raft's place" {
+  for sight in on_the_way(each(0..trip_count)) {
+    pulse = sight.trip.river.release.pulse_at(sight.trip.place())
+    expect gauge_row(sight, 8) == "{look.clock(pulse.arrives)}  Arrives"
+    expect gauge_row(sight, 9) == "{look.clock(pulse.crests)}  Crests at {pulse.crest}"
+    expect gauge_row(sight, 10) == "{look.clock(pulse.ebbs)}  Starts to drop"
+    expect gauge_row(sight, 11) == "{look.clock(pulse.gone)}  Gone"
+  }
+}
+
+test "the gauge's bars begin now, and each is the water here at the time under it" {
+  for sight in on_the_way(each(0..trip_count)) {
+    // The hours are six columns apart, so a column is ten minutes.
+    expect sight.cells(12, 54, 24) == "now   +1h   +2h   +3h   "
+    for column in 0..24 {
+      expect bar_height(sight, 54 + column, top: 7, rows: 5)
+        == height_for(sight.trip, sight.trip.place(), sight.trip.minute + 10 * column, rows: 5)
+    }
+  }
+}
+
+// The side view has the dam in column 4, and the take-out 71 columns to its right.
+fn column_of(trip: Trip, place: Place) -> Int { 4 + 71 * place / trip.river.take_out }
+
+test "the side view has the water as it is now, and marks the raft and each rapid" {
+  for sight in on_the_way(each(0..trip_count)) {
+    trip = sight.trip
+    for offset in 0..=71 {
+      expect bar_height(sight, 4 + offset, top: 1, rows: 3)
+        == height_for(trip, trip.river.take_out * offset / 71, trip.minute, rows: 3)
+    }
+
+    expect sight.cells(4, 1, 3) == "Dam" and sight.cells(4, 76, 3) == "Out"
+    expect sight.rows[4].count("x") == 11 and sight.rows[4].count("▲") == 1
+    for stop, rapid in trip.river.rapids {
+      expect sight.cell(4, column_of(trip, rapid.place))
+        == if stop == trip.stop { '▲' } else { 'x' }
+    }
+  }
+}

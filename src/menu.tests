@@ -1,0 +1,114 @@
+// Reads the menu on every screen of whole trips, and then does what it offers, to see if it was
+// right.
+import ./app { App }
+import ./player { Player, Sight, on_the_way, trip_count }
+
+// The rows that aren't blank, with single spaces between their words.
+fn menu_rows(sight: Sight) -> List<Text> {
+  rows = sight.rows[19..23].filter(row => not row.is_blank())
+  rows.map(row => row.words().list().join(" "))
+}
+
+fn after(take trip: Trip, action: Action) -> Trip {
+  trip.act(action)
+  trip
+}
+
+// What a row should have said, given what its action then did.
+fn in_hindsight(before: Trip, action: Action) -> Text {
+  later = after(before, action)
+  minutes = later.minute - before.minute
+  if action is :run(_) and later.crossings.last() is some(:ran(run)) {
+    return "{minutes} min on the {run.flow} m³/s here now"
+  }
+
+  place = if later.place() == before.place() { "here" } else { "there" }
+  "{minutes} min until {look.clock(later.minute)}, with {later.flow()} m³/s {place}"
+}
+
+fn rows_in_hindsight(trip: Trip) -> List<Text> {
+  if trip.is_above_rapid() {
+    var rows: List<Text> = ["l m r Run left, middle or right {in_hindsight(trip, :run(:left))}"]
+    if trip.stage is :unscouted {
+      rows.push("s Scout the three lines {in_hindsight(trip, :scout)}")
+    }
+
+    rows.push("c Carry around it {in_hindsight(trip, :carry)}")
+    rows.push("w Wait in the eddy {in_hindsight(trip, :wait)}")
+    return rows
+  }
+
+  if trip.stage is :below {
+    later = after(trip, :paddle_on)
+    destination = if later.stage is :finished { "the take-out" } else { later.rapid().name[..] }
+    return ["Space Paddle to {destination} {in_hindsight(trip, :paddle_on)}"]
+  }
+
+  chore = match trip.stage {
+    :in_trouble(:scraped) => "Patch the floor"
+    :in_trouble(:pinned) => "Haul the raft free"
+    :in_trouble(:swamped) => "Bail out the raft"
+    :in_trouble(:flipped) => "Right the raft"
+    else => panic("the raft is in trouble")
+  }
+
+  ["Space {chore} {in_hindsight(trip, :recover)}"]
+}
+
+test "the minutes, the time and the water that each row foretells all come true" {
+  for sight in on_the_way(each(0..trip_count)) {
+    expect menu_rows(sight) == rows_in_hindsight(sight.trip)
+  }
+}
+
+// The keys in README.md, and the row of the menu that each belongs to.
+const keys: List<(Text, Text)> = [
+  ("l", "l m r "),
+  ("m", "l m r "),
+  ("r", "l m r "),
+  ("\x1b[D", "l m r "),
+  ("\x1b[A", "l m r "),
+  ("\x1b[C", "l m r "),
+  ("s", "s "),
+  ("c", "c "),
+  ("w", "w "),
+  (" ", "Space "),
+  ("\r", "Space "),
+]
+
+test "all the way down, a key makes one move at its row's cost, or none if it has no row" {
+  for sight in on_the_way(each(3, 15, 27, 39)) {
+    for (key, label) in keys {
+      var player = Player.new(App { trip: sight.trip })
+      _ = player.press(key)
+      later = player.app.trip
+      row = menu_rows(sight).first_where(row => row.starts_with(label)) else {
+        expect later == sight.trip
+        continue
+      }
+
+      expect later.log.size == sight.trip.log.size + 1
+      expect row.contains(" {later.minute - sight.trip.minute} min ")
+    }
+  }
+}
+
+test "other keys, the briefing, a resize and the real clock leave the trip as it is" {
+  var others = "\t\x7f\x1b[B"
+  for char in u8('!')..=u8('~') {
+    if not "lmrscwq?".has(char) { others.push_char(Char(char)) }
+  }
+
+  leave_briefing = each(" ", "\r", "\x1b")
+  for sight in on_the_way(15) {
+    var player = Player.new(App { trip: sight.trip })
+    _ = player.press(others)
+    _ = player.press("?lmrscw")
+    _ = player.press(leave_briefing)
+    player.session.advance(1h)
+    player.session.resize((40, 10))
+    _ = player.press("lmrscw \r")
+    player.session.resize((80, 24))
+    expect player.press("") == sight.rows.join("\n") and player.app.trip == sight.trip
+  }
+}
