@@ -1,0 +1,102 @@
+// Compares the chart at the end of whole trips with what was seen on the way down.
+import ./player { Sight, trip_count, whole_trip }
+
+const top_row = 5
+const first_column = 16
+const columns = 49
+
+// The fewest minutes to a column that fit both the trip and the release.
+fn minutes_per_column(trip: Trip) -> Int {
+  gone = trip.river.release.pulse_at(trip.river.take_out).gone
+  var minutes = 1
+  while columns * minutes <= max(trip.minute, gone) { minutes += 1 }
+  minutes
+}
+
+// The highest water at a place during one column, in thirds of the release.
+fn shade(trip: Trip, place: Place, column: Int, minutes: Int) -> Char {
+  release = trip.river.release
+  flows = List.filled_by(minutes, minute => release.flow_at(place, column * minutes + minute))
+  extra = (flows.max() else panic("a column has a minute")) - 10
+  if extra == 0 { return ' ' }
+  if 3 * extra <= release.flow { return '░' }
+  if 3 * extra <= 2 * release.flow { '▒' } else { '▓' }
+}
+
+// When the raft reached a place, began to pass it and left it.
+data Stay { came: Minute, passed: Minute, left: Minute }
+
+fn expect_row(chart: Sight, row: Int, name: Str, place: Place, stay: Stay?) {
+  minutes = minutes_per_column(chart.trip)
+  var plot = ""
+  for column in 0..columns {
+    plot.push_char(match stay {
+      some(raft) if column == raft.passed / minutes => '●'
+      some(raft) if raft.came / minutes <= column <= raft.left / minutes => '━'
+      else => shade(chart.trip, place, column, minutes)
+    })
+  }
+
+  expect chart.cells(top_row + row, 1, 15 + columns) == "{name.pad_end(14)}│{plot}"
+}
+
+// This goes by the clock on each screen, and not by the log that the chart uses.
+fn stay_at(sights: [Sight], stop: Int) -> Stay {
+  there = sights.filter(sight => sight.trip.stop == stop and sight.trip.stage is not :finished)
+  last_above = there.last_where(sight => sight.trip.is_above_rapid()) else panic("it was reached")
+  Stay {
+    came: if stop == 0 { 0 } else { there[0].trip.minute },
+    passed: last_above.trip.minute,
+    left: there[there.size - 1].trip.minute,
+  }
+}
+
+test "the chart has the water at each place, and the raft where and when it was" {
+  sights = whole_trip(each(0..trip_count))
+  chart = sights[sights.size - 1]
+  (river, end) = (chart.trip.river, chart.trip.minute)
+  expect_row(chart, 0, "Dam", 0, none)
+  for stop, rapid in river.rapids {
+    expect_row(chart, 1 + stop, rapid.name, rapid.place, stay_at(sights, stop))
+  }
+
+  expect_row(chart, 13, "Take-out", river.take_out, Stay { came: end, passed: end, left: end })
+}
+
+test "each time on the axis is the hour that falls in its column" {
+  sights = whole_trip(each(0..trip_count))
+  chart = sights[sights.size - 1]
+  minutes = minutes_per_column(chart.trip)
+  ticks = List
+    .filled_by(columns, column => column)
+    .filter(column => chart.cell(top_row + 14, first_column + column) == '┬')
+  expect ticks.size >= 3 and chart.rows[top_row + 15].words().count() == ticks.size
+  for column in ticks {
+    hour = (column * minutes).round_up(60)
+    expect hour / minutes == column
+    expect chart.cells(top_row + 15, first_column + column, 9).starts_with("{look.clock(hour)} ")
+  }
+}
+
+test "the results and the score are the ones that the cards gave on the way" {
+  sights = whole_trip(each(0..trip_count))
+  chart = sights[sights.size - 1]
+  var total = 0, clean = 0
+  for stop in 0..12 {
+    card =
+      sights.first_where(sight => sight.trip.crossings.size > stop) else panic("it was crossed")
+    [verdict, points, "points"] = card.cells(6, 2, 48).words().list() else panic("it has a result")
+    total += points.to_int() else panic("the points are a number")
+    if verdict == "Clean!" { clean += 1 }
+
+    expected = if verdict == "Carried." { "Carried" } else { "{verdict.trim_suffix("!")} {points}" }
+    expect chart.cells(top_row + 1 + stop, 66, 14).words().list().join(" ") == expected
+    expect card.rows[0].ends_with("Score {total}")
+  }
+
+  scouted =
+    Set.of(sights.filter(sight => sight.trip.stage is :scouted).map(sight => sight.trip.stop))
+  expect chart.rows[2] == " Final score {total}: {score.rank(total)}"
+  expect chart.rows[3]
+    == " You took out at {look.clock(chart.trip.minute)}, having run {clean} of 12 rapids clean and scouted {scouted.size}."
+}
