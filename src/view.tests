@@ -1,6 +1,6 @@
 // The keys, and screens that were worked out by hand. Each part of the screen also has tests of its
 // own, which read it all through whole trips.
-import ./player { Player, on_river }
+import ./player { Player, on_river, trip_count, whole_trip }
 import ./rapid { Side }
 import ./samples { sample_trip }
 import ./trip { Action }
@@ -86,6 +86,36 @@ test "a terminal that's too small takes no moves until it's larger" {
 
   player.session.resize((120, 40))
   expect player.press("w").contains("08:05   Score 0")
+}
+
+test "q quits from every screen, even one that's too small" {
+  var player = on_sample_river()
+  _ = player.press(each("", "?", "m", "c c "))
+  player.session.resize(each((80, 24), (40, 10)))
+  _ = player.press("")
+  expect not player.session.has_quit()
+
+  _ = player.press("q")
+  expect player.session.has_quit()
+}
+
+test "every screen fits, under a title bar with the river, the time and the score" {
+  number = each(0..trip_count)
+  for sight in whole_trip(number) {
+    (minute, points) = (sight.trip.minute, score.total(sight.trip))
+    expect sight.rows[0].ends_with("River {number}   {look.clock(minute)}   Score {points}")
+    expect sight.rows.size == 24 and not sight.rows.any(row => row.contains("…"))
+  }
+}
+
+test "the widest river number and a wait of months still leave the title and the costs whole" {
+  var player = on_river(Int.min_value())
+  for _ in 0..30_000 { player.app.trip.act(:wait) }
+  screen = player.press("c")
+  expect screen.contains(
+    "River -9223372036854775808   {look.clock(player.app.trip.minute)}   Score 0"
+  )
+  expect minutes_shown(screen, "Space") == player.app.trip.minutes_for(:paddle_on)
 }
 
 test "an unscouted card gives hints, and keeps the lines hidden" {
@@ -212,6 +242,37 @@ test "n starts a new river, but only once the trip is over" {
   var player = on_sample_river()
   expect player.press("cna").contains("Carried")
   expect player.press(" c n").contains("rapid 1 of 12")
+}
+
+test "a starts the same river afresh, and n another one" {
+  sights = whole_trip(25)
+  var player = Player.new(App { trip: sights[sights.size - 1].trip })
+  expect player.press("lmrscw \r").contains("Final score")
+
+  var again = Player.new(player.app)
+  _ = again.press("a")
+  expect again.app.trip == sights[0].trip
+
+  var numbers = Set<Int>()
+  for _ in 0..20 {
+    _ = player.press("n")
+    number = player.app.trip.river.number
+    expect 1 <= number <= 99_999 and player.app.trip == App.new(number).trip
+    numbers.add(number)
+    _ = player.press("c ".repeat(12))
+  }
+
+  expect numbers.size > 1
+}
+
+test "the briefing gives this river's numbers, and the points and minutes in NOTES.md" {
+  var player = Player.new(App.new(1))
+  words = player.press("").words().list().join(" ")
+  expect words.contains("At 08:00 the dam lets out 105 m³/s for 150 minutes")
+  expect words.contains("You have 12 rapids and 33.5 km to go.")
+  expect words.contains("A clean run scores its flow, plus 10 for each class.")
+  expect words.contains("A scrape or a swamping scores nothing, and takes 15 minutes to put right.")
+  expect words.contains("A flip or a pin loses 50, and takes 35 or 45 minutes.")
 }
 
 test "the game opens on a briefing that fits the screen, and takes no moves" (number: Int) {
