@@ -44,6 +44,12 @@ pub fn Release.pulse_at(self, place: Place) -> Pulse {
   spec tail_minutes = result.gone - (@minutes + gate_minutes)
   claim 10 * tail_minutes <= 16 * place < 10 * (tail_minutes + 1)
 
+  // The crest sets out once the gates are open, at 13 minutes a kilometer, and its end keeps pace
+  // with the front.
+  spec crest_minutes = result.crests - gate_minutes
+  claim 10 * crest_minutes <= 13 * place < 10 * (crest_minutes + 1)
+  claim result.ebbs == result.arrives + @minutes
+
   // The crest is the whole release at the dam, and never more than that.
   claim result.crest <= 10 + @flow and if place == 0 { result.crest == 10 + @flow }
 
@@ -73,6 +79,15 @@ pub fn Pulse.flow(self, minute: Minute) -> Flow {
   claim if minute <= @arrives or minute >= @gone { result == base_flow }
   claim if @crests <= minute <= @ebbs { result == @crest }
 
+  // In between, it rises and falls at a steady rate, rounded down.
+  claim if @arrives < minute < @crests {
+    is_share(result - base_flow, @crest - base_flow, minute - @arrives, @crests - @arrives)
+  }
+
+  claim if @ebbs < minute < @gone {
+    is_share(result - base_flow, @crest - base_flow, @gone - minute, @gone - @ebbs)
+  }
+
   height = @crest - base_flow
   match @phase(minute) {
     :ahead | :behind => base_flow
@@ -80,6 +95,11 @@ pub fn Pulse.flow(self, minute: Minute) -> Flow {
     :cresting => @crest
     :falling => base_flow + height * (@gone - minute) / (@gone - @ebbs)
   }
+}
+
+// Whether `share` is `part` out of `whole` of an amount, rounded down.
+spec fn is_share(share: Int, amount: Int, part: Int, whole: Int) -> Bool {
+  share * whole <= amount * part < (share + 1) * whole
 }
 
 // The water never drops on its way up to the crest, and never comes back afterward.
