@@ -1,6 +1,7 @@
 // Plays the game through its keys with no terminal, and reads the screen as a person would.
 import random { Rng }
 import extra/term_ui as ui
+import extra/tui { Frame, Style }
 import ./app { App }
 import ./rapid { Outcome, Side }
 import ./trip { Action, Trip }
@@ -14,8 +15,19 @@ pub fn Player.new(take app: App) -> Player { Player { app, session: ui.Session.n
 // Types these keys, and returns the text on the screen afterward.
 pub fn Player.press(edit self, keys: Str) -> Text {
   @session.send_keys(keys)
+  @render().text()
+}
+
+// The style of the one piece of the screen that has this text.
+pub fn Player.style_of(edit self, text: Str) -> Style {
+  pieces = @render().runs().flat_map(row => row.filter(run => run.text.contains(text)))
+  [piece] = pieces else panic("{text} is on the screen {pieces.size} times")
+  piece.style
+}
+
+fn Player.render(edit self) -> Frame {
   edit app = @app
-  @session.render((edit provider) => with ui.View = edit provider { view.show(edit app) }).text()
+  @session.render((edit provider) => with ui.View = edit provider { view.show(edit app) })
 }
 
 // Past the briefing, and above the first rapid.

@@ -135,6 +135,28 @@ test "a scouted card gives each line's hazard and range" {
   expect screen.contains("needs 20-60     needs 50-100    needs 90-140")
 }
 
+test "green is clean, yellow is a nuisance and red is a wreck" {
+  (keys, text, color) = each(
+    ("s", "Clean", tui.Color.green),
+    ("s", "Rocks: scrape", :yellow),
+    ("sw", "Waves: swamp", :yellow),
+    ("s", "Waves: flip", :red),
+    ("sm", "Clean!", :green),
+    ("l", "Pinned!", :red),
+    ("sm l  ", "Clean ", :green),
+    ("sm l  ", "Pinned", :red),
+  )
+  var player = on_sample_river()
+  _ = player.press(keys)
+  expect player.style_of(text).color == color
+}
+
+test "the timetable dims what has passed" {
+  var player = on_sample_river()
+  _ = player.press("s")
+  expect player.style_of("Arrives").dim and not player.style_of("Crests at").dim
+}
+
 test "the card says how the rapid was crossed" {
   expect screen_after("sm").contains("Clean! +122 points")
   expect screen_after("sm").contains("You ran the middle line on 82 m³/s")
