@@ -11,6 +11,8 @@
 4. The release travels downstream and spreads out, so I can outrun it or be left behind it.
 5. The same river and the same choices give me the same trip.
 6. I'm never stuck: I can always reach the take-out, and get my score and chart there.
+7. What has happened stays as it was: nothing that I do later changes an earlier result.
+8. The screen never misleads me: its hints are true, and the water that it foretells comes.
 
 ## Other rules that a player would notice
 - The gates open at 08:00, with the raft already above the first rapid, 1 km down. The water takes 12 minutes to get there.
@@ -25,4 +27,5 @@
 - The ranks begin at 0, 300, 800, 1150 and 1400 points.
 - Any 64-bit whole number is a river. A random one is from 1 to 99999.
 - A terminal that's smaller than 80 by 24 takes no key but quit, so that no move is made with its cost cut off.
+- At the take-out, the only keys are a, n and q, so ? doesn't bring the briefing back there.
 - Nothing is saved, and q quits at once.

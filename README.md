@@ -22,34 +22,53 @@ It needs a UTF-8 terminal of at least 80 by 24, and opens on a page that says ho
 | `?`, `q` | How to play, and quit |
 
 ## What's proved
-- An action moves the clock by exactly its quoted cost, which is at least a minute, and the clock is
-  always the sum of those costs. An action that isn't on offer changes nothing.
-- A run ends as the scout's report says at that minute. A line is clean exactly when the flow is in
-  its reported range, with rocks below that and waves above.
-- A run's outcome and class come from the flow at that rapid in the minute that the run starts.
-- The hints have the worst rocks and the worst waves of the three lines, and Class I means that all
-  three are clean.
-- A kilometer or more downstream, the release arrives later, ends later, lasts longer and crests no
-  higher. Before and after it, there's only the base flow.
-- Until the take-out there's always a move besides waiting, and each such move brings the end
-  nearer. No rapid is skipped or crossed twice.
-- Only a clean run gains points, and only a pin or a flip loses them.
+The proofs are about the rules, and stop short of the screen. Each holds for every river and trip.
+
+- **Time.** An action moves the clock by exactly its quoted cost, which is at least a minute, and
+  the clock is always the sum of those costs. Running, scouting and carrying cost that rapid's own
+  minutes, a wait 5, recovering 15, 35 or 45 as NOTES.md says, and paddling 5 + 130 / flow minutes a
+  kilometer, rounded up. An action that isn't on offer changes nothing.
+- **Scouting.** The report gives each line's true range, which holds however long you then wait. A
+  run ends as the report says at that minute. A line is clean exactly when the flow is in its range,
+  with rocks below that and waves above. It pins below 70% of the low end, and flips above 120% of
+  the high end.
+- **Difficulty.** A run's outcome and class come from the flow at that rapid in the minute that the
+  run starts. The class counts the three lines' mishaps as NOTES.md says, and the hints are given
+  the worst rocks and the worst waves among them. A carry never ends in trouble.
+- **The water.** The release's front takes 12 minutes a kilometer and its tail 16. Before and after
+  it there's only the base flow, and in between it rises once and falls once. A kilometer or more
+  downstream, it arrives later, ends later, lasts longer and crests no higher. How much lower it
+  crests is only tested.
+- **The past.** No action changes the river, an earlier result or the log of earlier moves. No rapid
+  is skipped or crossed twice.
+- **The score** is the sum of the rapids' points. A clean run gains its flow plus 10 for each class,
+  a pin or a flip loses 50, and anything else scores 0.
+- **Finishing.** Until the take-out there's always a move besides waiting, and each such move brings
+  the end nearer. Taking an action can't panic, unless the clock passes 2^63 minutes.
+- **Rivers.** Every number makes a river, without a panic, of twelve rapids in order. The
+  guidebook's tips are true. No line is clean at the base flow, and every rapid has a line that's
+  clean at some minute. That isn't a promise that the raft can be there in that minute.
 
 The compiler also checks that making a river and taking an action use no clock, randomness or other
 input.
 
 ## What's only tested
-- Everything on the screen, including that the minutes and scouting reports that you read there are
-  the ones that the rules use, and the chart.
-- The same river and keys give the same trip.
-- The guidebook's tips are true, and every rapid has a clean line at some time during the release.
+- Everything on the screen, including that the minutes, hints and scouting reports that you read
+  there are the ones that the rules use. The tests play forty whole trips by their keys, and on
+  every screen they compare the card, the gauge, the side view and the title bar with the rules.
+  They also do what each row of the menu offers, to see that its minutes and its water come true,
+  and compare the chart with what was seen on the way.
+- Which key makes which move, and that other keys, the briefing, a resize and real time make none.
+- The same river and keys give the same trip, and river 1 stays the river that it is.
 - The water that leaves the dam passes every place, apart from rounding.
+- The ranks, and that a river's rapids have different names.
 - You can outrun the water or lose it, and reading the hints scores better on average than always
   scouting, guessing or carrying.
-- That the game doesn't panic. Number ranges that aren't proved, and the order of a river's rapids,
-  are checked as it runs.
+- That drawing the screen doesn't panic. Its indexes and arithmetic are checked as it runs.
 
 ## The code
 The rules are in src/water.stet, rapid.stet, river.stet, trip.stet and score.stet, which know nothing
 of the screen. src/view.stet lays the screen out from card.stet, gauge.stet, menu.stet, chart.stet
 and briefing.stet.
+
+src/player.tests plays the trips that the screen's tests read.
