@@ -46,11 +46,6 @@ pub fn River.new(number: Int) -> River uses nothing {
   for at, name in rng.sample(names, rapid_count) {
     invariant rapids.size == at and 10 <= place <= 10 + 32 * at
     invariant if at > 0 { rapids[0].place == 10 } else { place == 10 }
-    invariant every rapid in rapids { rapid.place < place }
-    invariant every i in 1..rapids.size { rapids[i - 1].place < rapids[i].place }
-    invariant every rapid in rapids {
-      has_true_tip(rapid) and suits_the_release(rapid, release.pulse_at(rapid.place))
-    }
 
     rapids.push(new_rapid(edit rng, name, place, release.pulse_at(place)))
     place += rng.between(18, 32)

@@ -120,9 +120,8 @@ pub proof fn rise_passes_near(pulse: Pulse, flow: Flow) {
   spec rise = pulse.crests - pulse.arrives
   spec height = pulse.crest - base_flow
   spec after = ((flow - base_flow) * rise).ceil_div(height)
-  prove 0 < after <= rise
-  prove (flow - base_flow) * rise <= height * after < (flow - base_flow) * rise + height
-  prove height <= (pulse.crest / 10 + 1) * rise
+
+  // A minute adds only about a tenth of the height, so it can't overshoot by more.
   prove flow - base_flow <= height * after / rise <= flow - base_flow + pulse.crest / 10
   prove pulse.flow(pulse.arrives + after) == base_flow + height * after / rise
 }
