@@ -136,6 +136,10 @@ pub fn Release.flow_at(self, place: Place, minute: Minute) -> Flow {
   claim if 10 * minute <= 12 * place { result == 10 }
   claim if 10 * (minute - @minutes - gate_minutes) >= 16 * place { result == 10 }
 
+  // One that keeps up with the crest has all that reaches that place.
+  spec pulse = @pulse_at(place)
+  claim if pulse.crests <= minute <= pulse.ebbs { result == pulse.crest and result > 10 }
+
   @pulse_at(place).flow(minute)
 }
 
