@@ -1,5 +1,5 @@
 // Reads both views of the water on every screen of whole trips.
-import ./player { Sight, on_the_way, trip_count }
+import ./player { Sight, on_river, on_the_way, trip_count }
 
 fn gauge_row(sight: Sight, row: Int) -> Text { "{sight.cells(6 + row, 54, 24).trim()}" }
 
@@ -74,4 +74,14 @@ test "the side view has the water as it is now, and marks the raft and each rapi
         == if stop == trip.stop { '▲' } else { 'x' }
     }
   }
+}
+
+test "the side view doesn't float a raft that the water has yet to reach" {
+  var player = on_river(429)
+  screen = player.press("ww")
+  expect screen.contains("10 m³/s, not here yet")
+
+  sight = Sight.new(player.app.trip, screen)
+  expect sight.cell(4, 5) == '▲'
+  expect bar_height(sight, 5, top: 1, rows: 3) == bar_height(sight, 75, top: 1, rows: 3)
 }
