@@ -85,3 +85,14 @@ test "the side view doesn't float a raft that the water has yet to reach" {
   expect sight.cell(4, 5) == '▲'
   expect bar_height(sight, 5, top: 1, rows: 3) == bar_height(sight, 75, top: 1, rows: 3)
 }
+
+// This finds each place by its mark on the screen, and shares no arithmetic with the drawing.
+test "on any river, the water over each mark in the side view is that rapid's" (number: u32) {
+  for sight in on_the_way(number) {
+    trip = sight.trip
+    marks =
+      List.filled_by(80, column => column).filter(column => sight.cell(4, column) is 'x' | '▲')
+    expect marks.map(column => bar_height(sight, column, top: 1, rows: 3))
+      == trip.river.rapids.map(rapid => height_for(trip, rapid.place, trip.minute, rows: 3))
+  }
+}
