@@ -17,7 +17,7 @@ pub fn show_river(trip: Trip) {
     if span < 1 { return }
 
     for offset in 0..=span {
-      flow = trip.river.release.flow_at(trip.river.take_out * offset / span, trip.minute)
+      flow = trip.river.release.flow_at(place_shown(trip, offset, span), trip.minute)
       draw_bar(edit frame, first + offset, profile_rows, flow, trip.river.release)
       frame.put(first + offset, profile_rows, "─", look.muted)
     }
@@ -34,6 +34,13 @@ pub fn show_river(trip: Trip) {
 }
 
 fn along(trip: Trip, place: Place, span: Int) -> Int { place * span / trip.river.take_out }
+
+// A column is up to half a kilometer long, which can hold most of the water's rise. So one that has
+// a rapid's mark shows that very place.
+fn place_shown(trip: Trip, offset: Int, span: Int) -> Place {
+  marked = trip.river.rapids.first_where(rapid => along(trip, rapid.place, span) == offset)
+  marked?.place else (trip.river.take_out * offset / span)
+}
 
 pub fn show_here(trip: Trip) {
   pulse = trip.pulse()

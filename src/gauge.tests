@@ -63,8 +63,10 @@ test "the side view has the water as it is now, and marks the raft and each rapi
   for sight in on_the_way(each(0..trip_count)) {
     trip = sight.trip
     for offset in 0..=71 {
+      marked = trip.river.rapids.first_where(rapid => column_of(trip, rapid.place) == 4 + offset)
+      place = marked?.place else (trip.river.take_out * offset / 71)
       expect bar_height(sight, 4 + offset, top: 1, rows: 3)
-        == height_for(trip, trip.river.take_out * offset / 71, trip.minute, rows: 3)
+        == height_for(trip, place, trip.minute, rows: 3)
     }
 
     expect sight.cells(4, 1, 3) == "Dam" and sight.cells(4, 76, 3) == "Out"
