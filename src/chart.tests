@@ -1,5 +1,7 @@
 // Compares the chart at the end of whole trips with what was seen on the way down.
-import ./player { Sight, trip_count, whole_trip }
+import ./app { App }
+import ./player { Player, Sight, trip_count, whole_trip }
+import ./samples { sample_trip }
 
 const top_row = 5
 const first_column = 16
@@ -99,4 +101,22 @@ test "the results and the score are the ones that the cards gave on the way" {
   expect chart.rows[2] == " Final score {total}: {score.rank(total)}"
   expect chart.rows[3]
     == " You took out at {look.clock(chart.trip.minute)}, having run {clean} of 12 rapids clean and scouted {scouted.size}."
+}
+
+test "the chart tells a raft that outran the water from one that waited for it" {
+  // Both reach Lower at minute 54, and the water comes at 72. One runs it at once, and is pinned
+  // there until 102. The other waits, and runs it at 89. A column is 6 minutes.
+  (keys, row) = each(
+    ("sm m  ", "Lower         │         ○──━━━━━━▓"),
+    ("sm wwwwwwwr ", "Lower         │         ───━━●━▓"),
+  )
+  var player = Player.new(App { trip: sample_trip([]) })
+  expect player.press(keys).contains(row)
+}
+
+test "the chart shows the release going by a raft that sat it out" {
+  // The water is at Upper from minute 12 to 176, and the raft is carried from 200 to 240. A column
+  // is 9 minutes.
+  var player = Player.new(App { trip: sample_trip([]) })
+  expect player.press("w".repeat(40) + "c c ").contains("Upper         │─{"━".repeat(19)}──○────  ")
 }
