@@ -30,15 +30,20 @@ data Stay { came: Minute, passed: Minute, left: Minute }
 
 fn expect_row(chart: Sight, row: Int, name: Str, place: Place, stay: Stay?) {
   minutes = minutes_per_column(chart.trip)
-  var plot = ""
-  for column in 0..columns {
-    plot.push_char(match stay {
-      some(raft) if column == raft.passed / minutes => '●'
-      some(raft) if raft.came / minutes <= column <= raft.left / minutes => '━'
-      else => shade(chart.trip, place, column, minutes)
-    })
+  var cells = List.filled_by(columns, column => shade(chart.trip, place, column, minutes))
+
+  // The raft's marks cover the water, so they have to say whether it had any, minute by minute.
+  if stay is some(raft) {
+    release = chart.trip.river.release
+    for minute in raft.came..=raft.left { cells[minute / minutes] = '─' }
+    for minute in raft.came..=raft.left {
+      if release.flow_at(place, minute) > 10 { cells[minute / minutes] = '━' }
+    }
+
+    cells[raft.passed / minutes] = if release.flow_at(place, raft.passed) > 10 { '●' } else { '○' }
   }
 
+  plot = cells.map(cell => "{cell}").join("")
   expect chart.cells(top_row + row, 1, 15 + columns) == "{name.pad_end(14)}│{plot}"
 }
 
@@ -53,8 +58,7 @@ fn stay_at(sights: [Sight], stop: Int) -> Stay {
   }
 }
 
-test "the chart has the water at each place, and the raft where and when it was" {
-  sights = whole_trip(each(0..trip_count))
+fn expect_true_plot(sights: [Sight]) {
   chart = sights[sights.size - 1]
   (river, end) = (chart.trip.river, chart.trip.minute)
   expect_row(chart, 0, "Dam", 0, none)
@@ -63,6 +67,14 @@ test "the chart has the water at each place, and the raft where and when it was"
   }
 
   expect_row(chart, 13, "Take-out", river.take_out, Stay { came: end, passed: end, left: end })
+}
+
+test "the chart has the water at each place, and the raft where and when it was" {
+  expect_true_plot(whole_trip(each(0..trip_count)))
+}
+
+test "on any river, the chart says when the raft had the water and when it didn't" (number: u32) {
+  expect_true_plot(whole_trip(number))
 }
 
 test "each time on the axis is the hour that falls in its column" {
