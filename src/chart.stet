@@ -6,7 +6,7 @@ import ./card
 import ./look
 import ./score
 import ./trip { Crossing, Trip }
-import ./water { Minute, Place }
+import ./water { Flow, Minute, Place, Pulse, base_flow }
 
 const plot_left = 15
 const plot_width = 49
@@ -26,7 +26,9 @@ pub fn show(trip: Trip) {
     ui.styled_text(
       [
         Run { text: "━●━", style: look.raft },
-        Run { text: " your stay at each rapid, and when you passed it   " },
+        Run { text: " your stay, and when you passed   " },
+        Run { text: "─○─", style: look.raft },
+        Run { text: " on dry rocks   " },
         Run { text: "░▒▓", style: look.current },
         Run { text: " low to high water" },
       ],
@@ -53,7 +55,7 @@ fn draw(edit frame: Frame, trip: Trip) {
 
   last_row = rapids.size + 1
   draw_place(edit frame, last_row, trip, "Take-out", trip.river.take_out)
-  frame.put(plot_left + trip.minute / scale(trip), last_row, "●", look.raft)
+  frame.put(plot_left + trip.minute / scale(trip), last_row, passing_mark(trip.flow()), look.raft)
   draw_time_axis(edit frame, last_row + 1, scale(trip))
 }
 
@@ -65,24 +67,36 @@ fn draw_place(edit frame: Frame, row: Int, trip: Trip, name: Str, place: Place) 
   minutes = scale(trip)
   for column in 0..plot_width {
     // A cell shows its highest flow, so that the pulse can't fall between two of them.
-    wettest = pulse.crests.clamp(column * minutes, (column + 1) * minutes - 1)
-    extra = pulse.flow(wettest) - water.base_flow
+    extra = highest_flow(pulse, column * minutes, (column + 1) * minutes - 1) - base_flow
     thirds = (3 * extra).ceil_div(trip.river.release.flow)
     frame.put(plot_left + column, row, [" ", "░", "▒", "▓"][thirds], look.current)
   }
 }
 
-// The raft is at a rapid from its first action there until it paddles on.
+fn highest_flow(pulse: Pulse, first: Minute, last: Minute) -> Flow {
+  pulse.flow(pulse.crests.clamp(first, last))
+}
+
+// The raft is at a rapid from its first action there until it paddles on. Its marks cover the
+// water's, so they say whether it had any of the release.
 fn draw_stay(edit frame: Frame, row: Int, trip: Trip, stop: Size) {
   steps = trip.log.filter(step => step.stop == stop)
   passing = steps.first_where(step => step.action is :run(_) | :carry)
     else panic("a finished trip has passed every rapid")
   minutes = scale(trip)
-  for column in steps[0].start / minutes..=steps[steps.size - 1].start / minutes {
-    frame.put(plot_left + column, row, "━", look.raft)
+  pulse = trip.river.release.pulse_at(trip.river.rapids[stop].place)
+  (came, left) = (steps[0].start, steps[steps.size - 1].start)
+  for column in came / minutes..=left / minutes {
+    flow = highest_flow(pulse, max(came, column * minutes), min(left, (column + 1) * minutes - 1))
+    frame.put(plot_left + column, row, if flow > base_flow { "━" } else { "─" }, look.raft)
   }
 
-  frame.put(plot_left + passing.start / minutes, row, "●", look.raft)
+  mark = passing_mark(pulse.flow(passing.start))
+  frame.put(plot_left + passing.start / minutes, row, mark, look.raft)
+}
+
+fn passing_mark(flow: Flow) -> Str {
+  if flow > base_flow { "●" } else { "○" }
 }
 
 fn describe(crossing: Crossing) -> (Text, Style) {

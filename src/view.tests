@@ -226,11 +226,11 @@ test "the trip ends with a score and a chart" {
   expect screen.contains("You took out at 09:45, having run 2 of 2 rapids clean and scouted 1.")
 
   // A column is 6 minutes. The raft is at Upper from minute 0 to 23, and runs it at 20. It's at
-  // Lower from 54 to 92, and runs it at 89.
+  // Lower from 54 to 92, and runs it at 89. The water reaches them at 12 and 72.
   expect screen.lines()[5..11].join("\n") == """
      Dam           │▒▓▓▓▓▓▓▓▓▓▓▓▓▓▓▓▓▓▓▓▓▓▓▓▓▓▒
-     Upper         │━━━●▓▓▓▓▓▓▓▓▓▓▓▓▓▓▓▓▓▓▓▓▓▓▓▓▒░                     Clean   +122
-     Lower         │         ━━━━━●━▓▓▓▓▓▓▓▓▓▓▓▓▓▓▓▓▓▓▓▓▓▓▓▒▒░░        Clean   +144
+     Upper         │──━●▓▓▓▓▓▓▓▓▓▓▓▓▓▓▓▓▓▓▓▓▓▓▓▓▒░                     Clean   +122
+     Lower         │         ───━━●━▓▓▓▓▓▓▓▓▓▓▓▓▓▓▓▓▓▓▓▓▓▓▓▒▒░░        Clean   +144
      Take-out      │                ░●▓▓▓▓▓▓▓▓▓▓▓▓▓▓▓▓▓▓▓▓▓▓▓▓▓▒▒▒░░
                    └┬─────────┬─────────┬─────────┬─────────┬────────
                     08:00     09:00     10:00     11:00     12:00
@@ -242,7 +242,8 @@ test "a trip of many days still charts the water and the raft at every place" {
   for _ in 0..20_000 { player.app.trip.act(:wait) }
   screen = player.press("c ".repeat(12))
   places = screen.lines().filter(line => line.contains("│"))
-  expect places.size == 14 and places[1..].all(line => line.count("●") == 1)
+  expect places.size == 14 and places[1..].all(line => line.count("○") == 1)
+  expect places[0].contains("│▓") and places[1].contains("│━─")
   expect places[2..].all(line => line.contains("▒") or line.contains("▓"))
 }
 
@@ -254,7 +255,9 @@ test "any trip can be finished, and the same keys give the same chart" (
   var player = on_river(number)
   ending = player.press(keys)
   expect ending.contains("Final score") and not ending.contains("…")
-  expect ending.count("●") == 12 + 2  // The take-out and the legend have one each.
+
+  // The take-out has a mark too, and the legend has both.
+  expect ending.count("●") + ending.count("○") == 12 + 3
 
   expect player.press("a").contains("08:00   Score 0")
   expect player.press(keys) == ending
