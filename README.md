@@ -37,8 +37,8 @@ The proofs are about the rules, and stop short of the screen. Each holds for eve
   the worst rocks and the worst waves among them. A carry never ends in trouble.
 - **The water.** The release's front takes 12 minutes a kilometer and its tail 16. Before and after
   it there's only the base flow, and in between it rises once and falls once. A kilometer or more
-  downstream, it arrives later, ends later, lasts longer and crests no higher. How much lower it
-  crests is only tested.
+  downstream, it arrives later, ends later, lasts longer and crests no higher. The crest is as high
+  as it takes for the pulse to hold the water that left the dam, rounded down.
 - **The past.** No action changes the river, an earlier result or the log of earlier moves. No rapid
   is skipped or crossed twice.
 - **The score** is the sum of the rapids' points. A clean run gains its flow plus 10 for each class,

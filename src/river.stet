@@ -36,6 +36,7 @@ spec fn suits_the_release(rapid: Rapid, pulse: Pulse) -> Bool {
 
 pub fn River.new(number: Int) -> River uses nothing {
   claim never panics
+  claim terminates
   claim result.number == number and result.rapids.size == 12 and result.rapids[0].place == 10
   claim every rapid in result.rapids {
     has_true_tip(rapid) and suits_the_release(rapid, result.release.pulse_at(rapid.place))

@@ -53,6 +53,12 @@ pub fn Release.pulse_at(self, place: Place) -> Pulse {
   // The crest is the whole release at the dam, and never more than that.
   claim result.crest <= 10 + @flow and if place == 0 { result.crest == 10 + @flow }
 
+  // Spreading makes no water, and loses none but for rounding the crest down. The rise and the fall
+  // each carry half as much a minute as the crest does.
+  spec sloping = (result.crests - result.arrives) + (result.gone - result.ebbs)
+  spec level = result.ebbs - result.crests
+  claim is_share(result.crest - 10, @flow * @minutes, 2, sloping + 2 * level)
+
   arrives = place * 12 / 10
   crests = gate_minutes + place * 13 / 10
   ebbs = @minutes + place * 12 / 10
@@ -127,10 +133,14 @@ pub proof fn rise_passes_near(pulse: Pulse, flow: Flow) {
 }
 
 // The highest flow anywhere, which is at the dam.
-pub fn Release.peak(self) -> Flow { base_flow + @flow }
+pub fn Release.peak(self) -> Flow {
+  claim result == @pulse_at(0).crest
+
+  base_flow + @flow
+}
 
 pub fn Release.flow_at(self, place: Place, minute: Minute) -> Flow {
-  claim 10 <= result <= @peak()
+  claim 10 <= result <= 10 + @flow
 
   // A raft that's faster than the front, or slower than the tail, has none of the release.
   claim if 10 * minute <= 12 * place { result == 10 }
