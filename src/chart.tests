@@ -132,3 +132,11 @@ test "the chart shows the release going by a raft that sat it out" {
   var player = Player.new(App { trip: sample_trip([]) })
   expect player.press("w".repeat(40) + "c c ").contains("Upper         │─{"━".repeat(19)}──○────  ")
 }
+
+test "a raft that just missed the water is dry, even in a column that had some" {
+  // A column is 17 minutes, and one is from 255 to 271. The water has left Lower by 256, and the
+  // raft comes at 270.
+  var player = Player.new(App { trip: sample_trip([]) })
+  screen = player.press("w".repeat(28) + "c " + "w".repeat(90) + "c ")
+  expect screen.contains("Lower         │    {"▓".repeat(10)}▒──")
+}

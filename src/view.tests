@@ -224,6 +224,9 @@ test "the trip ends with a score and a chart" {
   screen = screen_after("sm wwwwwwwr ")
   expect screen.contains("Final score 266: Hiker with a boat")
   expect screen.contains("You took out at 09:45, having run 2 of 2 rapids clean and scouted 1.")
+  expect screen.contains(
+    "━●━ your stay, and when you passed   ─○─ on dry rocks   ░▒▓ low to high water"
+  )
 
   // A column is 6 minutes. The raft is at Upper from minute 0 to 23, and runs it at 20. It's at
   // Lower from 54 to 92, and runs it at 89. The water reaches them at 12 and 72.
