@@ -19,7 +19,8 @@ It needs a UTF-8 terminal of at least 80 by 24, and opens on a page that says ho
 | `w` | Wait five minutes |
 | Space or Enter | Recover from a mishap, or paddle on |
 | `a`, `n` | At the take-out: this river again, or a new one |
-| `?`, `q` | How to play, and quit |
+| `?` | On the river: how to play |
+| `q` | Quit |
 
 ## What's proved
 The proofs are about the rules, and stop short of the screen. Each holds for every river and trip.
@@ -57,10 +58,12 @@ input.
   there are the ones that the rules use. The tests play forty whole trips by their keys, and on
   every screen they compare the card, the gauge, the side view and the title bar with the rules.
   They also do what each row of the menu offers, to see that its minutes and its water come true,
-  and compare the chart with what was seen on the way.
+  and compare the chart with what was seen on the way. The side view's water at each rapid and the
+  chart's plot are checked on generated rivers too.
 - Which key makes which move, and that other keys, the briefing, a resize and real time make none.
 - The same river and keys give the same trip, and river 1 stays the river that it is.
-- The water that leaves the dam passes every place, apart from rounding.
+- The flows at a place, added up minute by minute, come to the water that left the dam, apart from
+  rounding.
 - The ranks, and that a river's rapids have different names.
 - You can outrun the water or lose it, and reading the hints scores better on average than always
   scouting, guessing or carrying.
