@@ -1,35 +1,42 @@
 # Notes
 
 ## Open questions about the spec
-- Does a mishap cost time? The spec says that an action costs exactly the minutes shown, so a run never takes longer than it said. Getting going again is an action of its own, with its own minutes shown.
-- Is running a rapid one choice or several? Here it's three: the left, middle or right line. That gives scouting something to find.
-- Should scouting and then waiting always lead to a clean line? Here it needn't. On river 1902, a guide who scouts the first rapid at 08:00 misses the rise, no line is clean at the crest, and five-minute waits step over the clean flows as it falls. The alternatives are a one-minute wait, or a clean line at every crest, which would change the rivers.
-- Should the top rank be in reach on every river? The ranks are fixed, and the best trip found on river 373 scores 1396. The alternative is to rank a trip against its own river's best.
-- Should ? open the briefing at the take-out too? Here it doesn't, and that screen doesn't offer it.
+None.
 
 ## Rules that must always hold
 1. An action costs exactly the whole minutes that I was shown, and nothing else moves the clock.
-2. Scouting never lies: what it says of a line is what happens when I run that line.
+2. Scouting never lies: what it says of a line is what happens when I run that line, even in a surge that I called after scouting.
 3. How hard a rapid is depends only on the flow at that place and minute. There are no dice.
-4. The release travels downstream and spreads out, so I can outrun it or be left behind it.
+4. A release travels downstream and spreads out, so I can outrun it or be left behind it.
 5. The same river and the same choices give me the same trip.
 6. I'm never stuck: I can always reach the take-out, and get my score and chart there.
-7. What has happened stays as it was: nothing that I do later changes an earlier result.
+7. What has happened stays as it was: nothing that I do later changes an earlier result, on the chart either.
 8. The screen never misleads me: its hints are true, and the water that it foretells comes.
+9. A call changes no water anywhere until its release arrives there, and from then on adds exactly that release's water.
+10. Calling and waiting for water cost exactly the minutes and points shown, and the water comes when I was told.
 
 ## Other rules that a player would notice
 - The gates open at 08:00, with the raft already above the first rapid, 1 km down. The water takes 12 minutes to get there.
-- The release's front takes 12 minutes a kilometer and its tail 16. Without it the river carries 10 m³/s, which is too little for any line.
+- A release's front takes 12 minutes a kilometer and its tail 16. Without one the river carries 10 m³/s, which is too little for any line.
+- The dam can be called once a trip, above a rapid. The call takes 10 minutes and costs 250 points at once, even if that takes the score below 0. Its time is the minute that it began.
+- The gates reopen in the minute that the call ends, but never before they have shut on the first release, which is 10 minutes after its stated length. The second release is just like the first, counted from that minute.
+- The flow is the base flow, once, plus what each release brings, and every rule goes by that whole flow. A surge is a flow above the crest that one release has at that place.
+- Waiting for water lasts until the next minute at which an ordered release arrives here, and is on offer only if that's later than now. It costs no points. A release brings nothing yet in the minute that it arrives.
+- A run is a choice of three lines, and never takes longer than it said. Recovering from a mishap is an action of its own.
 - A run is decided by the flow in the minute that it starts, and the time to paddle on by the flow where and when the raft leaves: 18 minutes a kilometer at the base flow, and about 6 at the crest.
 - Below a line's range the raft scrapes, and below 70% of its low end it pins. Above the range it swamps, and above 120% of its high end it flips.
 - The class is I, plus one for each line that would scrape or swamp and two for each that would pin or flip, up to V.
-- A rapid is scouted once. Its report then follows the flow for as long as the raft waits there.
+- A rapid is scouted once. Its report then follows the flow for as long as the raft stays there, waiting or calling. Scouting and waiting needn't lead to a clean line.
 - The raft can wait only above a rapid. There's no nightfall and no limit on waiting, and a time on a later day reads like 02:00+1d.
 - A clean run scores its flow plus 10 for each class, a pin or a flip loses 50, and anything else scores 0. The finishing time doesn't count.
 - Recovering takes 15 minutes after a scrape or a swamping, 35 after a flip and 45 after a pin.
+- Forecasts count the releases that have been ordered so far. After a call the timetable has a column for each, and gives a crest as the whole flow in its first minute.
+- The trend is the whole river's, so a surge is "falling" while the first release drains from under the second's crest. Between the releases it's "more to come", and "left behind" only once the last has gone.
+- A full bar is the highest flow that the ordered releases will make anywhere, so a call that makes a surge can redraw the same water lower. A surge's bar is always taller than the crest's at that place.
 - In the side view, the water over a rapid's mark or the raft's is the flow at that very place.
-- On the chart, the raft's marks cover the water. They're thick (━●━) where the raft had any of the release, and thin (─○─) where it had only the base flow. The round one goes by the minute that the run or carry started.
-- The ranks begin at 0, 300, 800, 1150 and 1400 points.
+- On the chart, the raft's marks cover the water. They're thick (━●━) where the raft had any of either release, and thin (─○─) where it had only the base flow. The round one goes by the minute that the run or carry started.
+- The chart runs until the last release has passed the take-out. ▼ marks the minute that the gates reopened, and █ a surge. A call doesn't change what the other shades mean.
+- The ranks begin at 0, 300, 800, 1150 and 1400 points on every river, even one where the top rank is out of reach.
 - Any 64-bit whole number is a river. A random one is from 1 to 99999, and by chance may be the one just run.
 - A terminal that's smaller than 80 by 24 takes no key but quit, so that no move is made with its cost cut off.
 - At the take-out, the only keys are a, n and q, so ? doesn't bring the briefing back there.
