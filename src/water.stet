@@ -1,14 +1,14 @@
 // The pulse of water that the dam releases, and the flow that it makes at each place and minute.
 // It's all in whole numbers, so that a trip comes out the same on every machine.
 
-// Minutes since the gates opened.
+// Minutes since the gates first opened.
 pub type Minute = Int where it >= 0
 
 // A distance below the dam, in tenths of a kilometer.
 pub type Place = Int where 0 <= it <= 400
 
-// Cubic meters per second.
-pub type Flow = Int where 0 <= it <= 200
+// Cubic meters per second. There's room for the base flow and two of the largest release.
+pub type Flow = Int where 0 <= it <= 310
 
 // What the river carries while the gates are shut.
 pub const base_flow = 10
@@ -21,7 +21,15 @@ type ReleaseFlow = Int where 60 <= it <= 150
 // The dam adds `flow` to the river for `minutes`.
 pub data Release { minutes: ReleaseMinutes, flow: ReleaseFlow }
 
-// The longest release has passed the farthest place by minute 890.
+// The minute by which the gates have shut again.
+pub fn Release.shuts(self) -> Minute {
+  claim result == @minutes + 10
+
+  @minutes + gate_minutes
+}
+
+// A pulse counts from the opening of its own gates. The longest has passed the farthest place by
+// minute 890.
 type PulseMinute = Int where 0 <= it <= 890
 
 // How a release passes one place. The flow climbs from `arrives` until `crests`, holds at `crest`
