@@ -67,11 +67,11 @@ fn forecast(trip: Trip, action: Action, ends: Minute) -> Text {
   match action {
     :run(_) => "on the {trip.flow()} m³/s here now"
     :paddle_on => {
-      flow = trip.river.release.flow_at(trip.next_place(), ends)
+      flow = trip.dam().flow_at(trip.next_place(), ends)
       "until {look.clock(ends)}, with {flow} m³/s there"
     }
-    :scout | :carry | :wait | :recover => {
-      "until {look.clock(ends)}, with {trip.pulse().flow(ends)} m³/s here"
+    :scout | :carry | :wait | :call_dam | :recover => {
+      "until {look.clock(ends)}, with {trip.dam().flow_at(trip.place(), ends)} m³/s here"
     }
   }
 }

@@ -99,6 +99,7 @@ table key_for(action: Action) -> Str {
   :scout                 => "s"
   :carry                 => "c"
   :wait                  => "w"
+  :call_dam              => "d"
   :recover or :paddle_on => " "
 }
 

@@ -18,6 +18,11 @@ test "the total adds up every rapid" {
   expect total(sample_trip([:run(:left), :recover, :paddle_on, :carry])) == -50
 }
 
+test "a call costs 250 at once, and only once" {
+  expect total(sample_trip([:call_dam])) == -250
+  expect total(sample_trip([:call_dam, :run(:left), :recover, :paddle_on, :carry])) == -300
+}
+
 test rank {
   -1   => "Driftwood"
   0    => "Hiker with a boat"

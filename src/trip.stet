@@ -1,11 +1,13 @@
 // A trip down a river: what the guide may do, what it costs and what comes of it.
+import ./dam { Dam }
 import ./rapid { Class, Line, Outcome, Rapid, Side }
 import ./river { River }
 import ./water { Flow, Minute, Place, Pulse, base_flow }
 
 pub const wait_minutes = 5
+const call_minutes = 10
 
-pub type Action = run(Side) | scout | carry | wait | recover | paddle_on
+pub type Action = run(Side) | scout | carry | wait | call_dam | recover | paddle_on
 
 // The raft is above its rapid at the first two stages, and below it at the next two.
 pub type Stage = unscouted | scouted | in_trouble(Outcome) | below | finished
@@ -29,6 +31,8 @@ pub type Trip {
   pub readonly stage: Stage = :unscouted,
   pub readonly crossings: List<Crossing> = [],
   pub readonly log: List<Step> = [],
+  // The minute at which the guide began to call the dam, if they have.
+  pub readonly called: Minute? = none,
 }
   claim @stop < @river.rapids.size
   // The clock is the sum of what the actions cost.
@@ -37,16 +41,21 @@ pub type Trip {
   claim @crossings.size == if @stage is :unscouted | :scouted { @stop } else { @stop + 1 }
   claim if @stage is :finished { @crossings.size == @river.rapids.size }
   claim if @stage is :in_trouble(outcome) { outcome != :clean }
+  // The dam is called at most once, and the call is over by now.
+  claim @log.count(step => step.action is :call_dam) == if @called is none { 0 } else { 1 }
+  claim if @called is some(began) { began + 10 <= @minute }
   // Nothing that has happened is ever rewritten.
   claim every method {
     @river == old @river
       and (old @crossings).is_prefix_of(@crossings)
       and (old @log).is_prefix_of(@log)
+      and (old @called is none or @called == old @called)
   }
 
 pub fn Trip.new(take river: River) -> Trip {
   claim result.river == old river and result.minute == 0
   claim result.stop == 0 and result.stage is :unscouted and result.log.is_empty()
+  claim result.called is none
 
   Trip { river }
 }
@@ -63,9 +72,21 @@ pub fn Trip.next_rapid(self) -> read Rapid? { @river.rapids.get(@stop + 1) }
 
 pub fn Trip.next_place(self) -> Place { @next_rapid()?.place else @river.take_out }
 
+// The releases that have been ordered so far.
+pub fn Trip.dam(self) -> Dam {
+  began = @called else return Dam { release: @river.release }
+  Dam { release: @river.release, reopens: @reopening(began) }
+}
+
+// When the gates reopen for a call that begins at this minute.
+pub fn Trip.reopening(self, began: Minute) -> Minute {
+  max(began + call_minutes, @river.release.shuts())
+}
+
+// How either release passes the raft's place.
 pub fn Trip.pulse(self) -> Pulse { @river.release.pulse_at(@place()) }
 
-pub fn Trip.flow(self) -> Flow { @pulse().flow(@minute) }
+pub fn Trip.flow(self) -> Flow { @dam().flow_at(@place(), @minute) }
 
 // The claims below, and the screen, take the raft's surroundings from those helpers. So this says
 // what they give in terms of the river alone, where a slip in one of them can't hide.
@@ -75,7 +96,15 @@ pub proof fn knows_where_it_is(trip: Trip) {
   claim trip.rapid() == rapids[trip.stop] and trip.place() == here
   claim trip.is_above_rapid() == (trip.crossings.size == trip.stop)
   claim trip.pulse() == trip.river.release.pulse_at(here)
-  claim trip.flow() == trip.river.release.flow_at(here, trip.minute)
+  claim trip.flow() == trip.dam().flow_at(here, trip.minute)
+  claim trip.dam().release == trip.river.release
+  claim (trip.dam().reopens is none) == (trip.called is none)
+
+  // The gates reopen as the call ends, but never before they've shut on the first release.
+  claim if trip.called is some(began) {
+    trip.dam().reopens is some(opens) and opens == max(began + 10, trip.river.release.minutes + 10)
+  }
+
   claim trip.next_place()
     == if trip.stop + 1 < rapids.size { rapids[trip.stop + 1].place } else { trip.river.take_out }
 }
@@ -95,7 +124,7 @@ pub fn Trip.report(self, side: Side) -> Report? {
 }
 
 // A guide who scouts and then waits, however long, can rely on the range that they were first
-// shown.
+// shown, even if they call the dam in between.
 pub proof fn a_scouted_range_holds(earlier: Trip, later: Trip, side: Side) {
   require earlier.river == later.river and earlier.stop == later.stop
 
@@ -136,6 +165,7 @@ pub fn Trip.minutes_for(self, action: Action) -> Int? {
     (:scout, :unscouted) => @rapid().scout_minutes
     (:carry, :unscouted | :scouted) => @rapid().carry_minutes
     (:wait, :unscouted | :scouted) => wait_minutes
+    (:call_dam, :unscouted | :scouted) if @called is none => call_minutes
     (:recover, :in_trouble(outcome)) => recovery_minutes(outcome)
     (:paddle_on, :below) => paddle_minutes(@next_place() - @place(), @flow())
     else => none
@@ -146,6 +176,7 @@ pub fn Trip.minutes_for(self, action: Action) -> Int? {
 spec fn Trip.offers(self, action: Action) -> Bool {
   match action {
     :run(_) | :carry | :wait => @crossings.size == @stop
+    :call_dam => @crossings.size == @stop and not @log.any(step => step.action is :call_dam)
     :scout => @stage is :unscouted
     :recover => @stage is :in_trouble(_)
     :paddle_on => @stage is :below
@@ -158,6 +189,7 @@ spec fn Trip.price(self, action: Action) -> Int {
     :scout => @rapid().scout_minutes
     :carry => @rapid().carry_minutes
     :wait => 5
+    :call_dam => 10
     :recover if @stage is :in_trouble(:pinned) => 45
     :recover if @stage is :in_trouble(:flipped) => 35
     :recover => 15
@@ -186,7 +218,7 @@ pub fn Trip.act(edit self, action: Action) uses nothing {
   claim if succeeds and action is :run(side) {
     @crossings.last() is some(:ran(run))
       and run.side == side
-      and run.flow == before.river.release.flow_at(before.rapid().place, before.minute)
+      and run.flow == before.dam().flow_at(before.rapid().place, before.minute)
       and run.outcome == before.rapid().line(side).outcome(run.flow)
       and run.class == before.rapid().glance(run.flow).class
       and @stage == if run.outcome == :clean { Stage.below } else { :in_trouble(run.outcome) }
@@ -216,10 +248,25 @@ pub fn Trip.act(edit self, action: Action) uses nothing {
       and (@stage is :below) == (report.outcome == :clean)
   }
 
-  // Scouting gives a report, and waiting keeps it, so both leave the raft where it is.
+  // Scouting gives a report, and waiting and calling keep it, so all leave the raft where it is.
   claim if succeeds and action is :scout { @stage is :scouted }
-  claim if action is :wait { @stage == before.stage }
+  claim if action is :wait | :call_dam { @stage == before.stage }
   claim if action is not :paddle_on { @stop == before.stop }
+
+  // Only a call orders more water, and no action changes the water at a minute that has come.
+  claim if succeeds and action is :call_dam {
+    @called == before.minute
+  } else {
+    @called == before.called
+  }
+
+  claim every place: Place {
+    every minute: Minute {
+      if minute <= @minute {
+        @dam().flow_at(place, minute) == before.dam().flow_at(place, minute)
+      }
+    }
+  }
 
   // Every action but waiting brings the take-out nearer.
   claim if succeeds and action is not :wait { @most_moves_left() < before.most_moves_left() }
@@ -239,6 +286,7 @@ pub fn Trip.act(edit self, action: Action) uses nothing {
       @stage = :below
     }
     :wait => {}
+    :call_dam => @called = @minute
     :recover => @stage = :below
     :paddle_on if @stop + 1 == @river.rapids.size => @stage = :finished
     :paddle_on => (@stop, @stage) = (@stop + 1, :unscouted)
@@ -255,7 +303,8 @@ fn run_line(rapid: Rapid, side: Side, flow: Flow) -> Run {
   Run { side, flow, class: rapid.glance(flow).class, outcome: rapid.line(side).outcome(flow) }
 }
 
-// Apart from waiting, a rapid takes at most four moves: scout, run, recover and paddle on.
+// Apart from waiting, a rapid takes at most four moves: scout, run, recover and paddle on. The
+// call is one more.
 spec fn Trip.most_moves_left(self) -> Int {
   here = match @stage {
     :unscouted => 4
@@ -265,7 +314,7 @@ spec fn Trip.most_moves_left(self) -> Int {
     :finished => 0
   }
 
-  4 * (@river.rapids.size - @stop - 1) + here
+  4 * (@river.rapids.size - @stop - 1) + here + (if @called is none { 1 } else { 0 })
 }
 
 // Until the trip is over, there's a way on that needs no water.

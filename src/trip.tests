@@ -68,3 +68,35 @@ test "the same river and choices give the same trip" (number: Int, choices: List
 
   expect second == first
 }
+
+test "a call takes 10 minutes, and keeps the raft and its report where they are" {
+  trip = sample_trip([:scout, :call_dam])
+  expect trip.minute == 30 and trip.called == 20 and trip.stop == 0
+  expect trip.report(:right)?.outcome == :clean
+}
+
+test "the dam is called only once, and only from above a rapid" {
+  trip = sample_trip(
+    each<List<Action>>([:call_dam], [:call_dam, :carry, :paddle_on], [:carry], [:run(:left)])
+  )
+  expect trip.minutes_for(:call_dam) is none
+}
+
+test "the gates reopen as the call ends, but not before they have shut" {
+  (waits, reopens) = each((0, 160), (29, 160), (30, 160), (31, 165), (200, 1010))
+  trip = sample_trip(List.filled(waits, Action.wait) + [:call_dam])
+  expect trip.dam().reopens == reopens
+}
+
+test "a line that was scouted as clean can flip in a surge that's called afterward" {
+  // At Lower the first release crests at 104. The second one crests at minute 248, on its tail.
+  var trip = sample_trip([:scout, :run(:middle), :paddle_on, :scout])
+  expect trip.report(:middle)?.line == Line { low: 50, high: 100 }
+
+  trip.act(:call_dam)
+  while trip.minute < 248 { trip.act(:wait) }
+  expect trip.minute == 249 and trip.flow() == 123 and trip.report(:middle)?.outcome == :flipped
+
+  trip.act(:run(:middle))
+  expect trip.stage == :in_trouble(:flipped)
+}
