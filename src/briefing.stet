@@ -20,7 +20,7 @@ pub fn show(today: River) {
     )
     topic("Scout", "to see what every line needs. It's slow, but never wrong.")
     topic("Carry", "around the rapid, safely and for no points.")
-    topic("Wait", "for the water to rise or fall.")
+    topic("Wait", "for the water to rise or fall, or with u until a release arrives.")
     ui.column(() => {
       ui.label("A clean run scores its flow, plus {score.points_per_class} for each class.")
       ui.label(

@@ -16,6 +16,7 @@ const bindings: List<(Key, Action)> = [
   (:char('s'), :scout),
   (:char('c'), :carry),
   (:char('w'), :wait),
+  (:char('u'), :wait_for_water),
   (:char(' '), :recover),
   (:enter, :recover),
   (:char(' '), :paddle_on),
@@ -36,6 +37,7 @@ pub fn show(trip: Trip) {
   offer(trip, :scout, "s", "Scout the three lines")
   offer(trip, :carry, "c", "Carry around it")
   offer(trip, :wait, "w", "Wait in the eddy")
+  offer(trip, :wait_for_water, "u", "Wait until water arrives")
   if trip.stage is :in_trouble(outcome) { offer(trip, :recover, "Space", recovery(outcome)) }
   offer(trip, :paddle_on, "Space", "Paddle to {trip.next_rapid()?.name else "the take-out"}")
 }
@@ -70,7 +72,7 @@ fn forecast(trip: Trip, action: Action, ends: Minute) -> Text {
       flow = trip.dam().flow_at(trip.next_place(), ends)
       "until {look.clock(ends)}, with {flow} m³/s there"
     }
-    :scout | :carry | :wait | :call_dam | :recover => {
+    :scout | :carry | :wait | :wait_for_water | :call_dam | :recover => {
       "until {look.clock(ends)}, with {trip.dam().flow_at(trip.place(), ends)} m³/s here"
     }
   }

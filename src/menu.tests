@@ -5,7 +5,7 @@ import ./player { Player, Sight, on_the_way, trip_count }
 
 // The rows that aren't blank, with single spaces between their words.
 fn menu_rows(sight: Sight) -> List<Text> {
-  rows = sight.rows[19..23].filter(row => not row.is_blank())
+  rows = sight.rows[19..].filter(row => not row.is_blank())
   rows.map(row => row.words().list().join(" "))
 }
 
@@ -35,6 +35,10 @@ fn rows_in_hindsight(trip: Trip) -> List<Text> {
 
     rows.push("c Carry around it {in_hindsight(trip, :carry)}")
     rows.push("w Wait in the eddy {in_hindsight(trip, :wait)}")
+    if trip.minute < trip.pulse().arrives {
+      rows.push("u Wait until water arrives {in_hindsight(trip, :wait_for_water)}")
+    }
+
     return rows
   }
 
@@ -72,6 +76,7 @@ const keys: List<(Text, Text)> = [
   ("s", "s "),
   ("c", "c "),
   ("w", "w "),
+  ("u", "u "),
   (" ", "Space "),
   ("\r", "Space "),
 ]
@@ -96,18 +101,18 @@ test "all the way down, a key makes one move at its row's cost, or none if it ha
 test "other keys, the briefing, a resize and the real clock leave the trip as it is" {
   var others = "\t\x7f\x1b[B"
   for char in u8('!')..=u8('~') {
-    if not "lmrscwq?".has(char) { others.push_char(Char(char)) }
+    if not "lmrscwuq?".has(char) { others.push_char(Char(char)) }
   }
 
   leave_briefing = each(" ", "\r", "\x1b")
   for sight in on_the_way(15) {
     var player = Player.new(App { trip: sight.trip })
     _ = player.press(others)
-    _ = player.press("?lmrscw")
+    _ = player.press("?lmrscwu")
     _ = player.press(leave_briefing)
     player.session.advance(1h)
     player.session.resize((40, 10))
-    _ = player.press("lmrscw \r")
+    _ = player.press("lmrscwu \r")
     player.session.resize((80, 24))
     expect player.press("") == sight.rows.join("\n") and player.app.trip == sight.trip
   }

@@ -37,7 +37,7 @@ pub fn on_river(number: Int) -> Player { Player.new(App { ..App.new(number), is_
 pub data Sight { trip: Trip, rows: List<Text>, grid: List<List<Char>> }
 
 pub fn Sight.new(take trip: Trip, screen: Str) -> Sight {
-  rows = screen.lines().map(row => "{row}")
+  rows = screen.split('\n').map(row => "{row}")
   Sight { trip, grid: rows.map(row => row.char_list()), rows }
 }
 
@@ -99,6 +99,7 @@ table key_for(action: Action) -> Str {
   :scout                 => "s"
   :carry                 => "c"
   :wait                  => "w"
+  :wait_for_water        => "u"
   :call_dam              => "d"
   :recover or :paddle_on => " "
 }

@@ -7,7 +7,7 @@ import ./water { Flow, Minute, Place, Pulse, base_flow }
 pub const wait_minutes = 5
 const call_minutes = 10
 
-pub type Action = run(Side) | scout | carry | wait | call_dam | recover | paddle_on
+pub type Action = run(Side) | scout | carry | wait | wait_for_water | call_dam | recover | paddle_on
 
 // The raft is above its rapid at the first two stages, and below it at the next two.
 pub type Stage = unscouted | scouted | in_trouble(Outcome) | below | finished
@@ -153,6 +153,28 @@ fn paddle_minutes(distance: Place, flow: Flow) -> Int {
   (distance * (5 * flow + 130)).ceil_div(10 * flow)
 }
 
+// How long it is until a release next arrives here, if one is still to come.
+fn Trip.minutes_to_water(self) -> Int? {
+  claim (result is not none) == @has_water_coming()
+  claim if result is some(minutes) { minutes >= 1 and @is_arrival(@minute + minutes) }
+  claim if result is some(minutes) {
+    every sooner in 1..minutes { not @is_arrival(@minute + sooner) }
+  }
+
+  arrives = @pulse().arrives
+  if @minute < arrives { return arrives - @minute }
+  since_reopening = @minute - (try @dam().reopens)
+  if since_reopening < arrives { arrives - since_reopening } else { none }
+}
+
+// Whether the first release, or one that has been called, arrives here at this minute.
+spec fn Trip.is_arrival(self, minute: Int) -> Bool {
+  minute == @pulse().arrives
+    or (@dam().reopens is some(opens) and minute == opens + @pulse().arrives)
+}
+
+spec fn Trip.has_water_coming(self) -> Bool { @minute < (@dam().reopens else 0) + @pulse().arrives }
+
 // What an action costs now, or none if it isn't on offer. The screen shows this, and `act` charges
 // it.
 pub fn Trip.minutes_for(self, action: Action) -> Int? {
@@ -165,6 +187,7 @@ pub fn Trip.minutes_for(self, action: Action) -> Int? {
     (:scout, :unscouted) => @rapid().scout_minutes
     (:carry, :unscouted | :scouted) => @rapid().carry_minutes
     (:wait, :unscouted | :scouted) => wait_minutes
+    (:wait_for_water, :unscouted | :scouted) => @minutes_to_water()
     (:call_dam, :unscouted | :scouted) if @called is none => call_minutes
     (:recover, :in_trouble(outcome)) => recovery_minutes(outcome)
     (:paddle_on, :below) => paddle_minutes(@next_place() - @place(), @flow())
@@ -176,6 +199,7 @@ pub fn Trip.minutes_for(self, action: Action) -> Int? {
 spec fn Trip.offers(self, action: Action) -> Bool {
   match action {
     :run(_) | :carry | :wait => @crossings.size == @stop
+    :wait_for_water => @crossings.size == @stop and @has_water_coming()
     :call_dam => @crossings.size == @stop and not @log.any(step => step.action is :call_dam)
     :scout => @stage is :unscouted
     :recover => @stage is :in_trouble(_)
@@ -189,6 +213,7 @@ spec fn Trip.price(self, action: Action) -> Int {
     :scout => @rapid().scout_minutes
     :carry => @rapid().carry_minutes
     :wait => 5
+    :wait_for_water => @minutes_to_water() else 0
     :call_dam => 10
     :recover if @stage is :in_trouble(:pinned) => 45
     :recover if @stage is :in_trouble(:flipped) => 35
@@ -250,7 +275,7 @@ pub fn Trip.act(edit self, action: Action) uses nothing {
 
   // Scouting gives a report, and waiting and calling keep it, so all leave the raft where it is.
   claim if succeeds and action is :scout { @stage is :scouted }
-  claim if action is :wait | :call_dam { @stage == before.stage }
+  claim if action is :wait | :wait_for_water | :call_dam { @stage == before.stage }
   claim if action is not :paddle_on { @stop == before.stop }
 
   // Only a call orders more water, and no action changes the water at a minute that has come.
@@ -268,9 +293,15 @@ pub fn Trip.act(edit self, action: Action) uses nothing {
     }
   }
 
+  // A wait for water ends in the very minute that a release arrives.
+  claim if succeeds and action is :wait_for_water { @is_arrival(@minute) }
+
   // Every action but waiting brings the take-out nearer.
-  claim if succeeds and action is not :wait { @most_moves_left() < before.most_moves_left() }
-  claim if action is :wait { @most_moves_left() == before.most_moves_left() }
+  claim if succeeds and action is not :wait | :wait_for_water {
+    @most_moves_left() < before.most_moves_left()
+  }
+
+  claim if action is :wait | :wait_for_water { @most_moves_left() == before.most_moves_left() }
 
   minutes = @minutes_for(action) else fail NotOnOffer { action }
   step = Step { action, stop: @stop, start: @minute, minutes }
@@ -285,7 +316,7 @@ pub fn Trip.act(edit self, action: Action) uses nothing {
       @crossings.push(:carried)
       @stage = :below
     }
-    :wait => {}
+    :wait | :wait_for_water => {}
     :call_dam => @called = @minute
     :recover => @stage = :below
     :paddle_on if @stop + 1 == @river.rapids.size => @stage = :finished

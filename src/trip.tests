@@ -100,3 +100,24 @@ test "a line that was scouted as clean can flip in a surge that's called afterwa
   trip.act(:run(:middle))
   expect trip.stage == :in_trouble(:flipped)
 }
+
+test "a wait for water lasts until the next arrival, and keeps the report" {
+  expect sample_trip([:wait_for_water]).minute == 12
+  expect sample_trip([:call_dam, :wait_for_water]).minute == 12
+
+  trip = sample_trip([:scout, :call_dam, :wait_for_water])
+  expect trip.minute == 160 + 12 and trip.stage == :scouted
+}
+
+test "there's no waiting for water that has arrived, or from below a rapid" {
+  trip = sample_trip(
+    each<List<Action>>(
+      [:wait_for_water],
+      [:scout],
+      [:run(:left)],
+      [:call_dam, :carry],
+      [:call_dam, :wait_for_water, :wait_for_water],
+    )
+  )
+  expect trip.minutes_for(:wait_for_water) is none
+}

@@ -26,7 +26,7 @@ pub fn show(edit app: App) {
     ui.column(
       padding: margins,
       () => ui.column(width: :fixed(width), height: :fixed(height), () => {
-        title_bar(app.trip)
+        title_bar(app)
         if app.is_briefing {
           at_the_briefing(edit app)
         } else if app.trip.stage is :finished {
@@ -41,11 +41,23 @@ pub fn show(edit app: App) {
   if ui.is_pressed(:char('q')) { ui.quit() }
 }
 
-fn title_bar(trip: Trip) {
+const name = "Ride the Dam Release"
+const river_keys = "? help  q quit"
+
+// On the river the menu needs the bottom row, so the other keys are up here.
+fn title_bar(app: App) {
+  trip = app.trip
+  status = "River {trip.river.number}   {look.clock(trip.minute)}   Score {score.total(trip)}"
+  is_on_river = not app.is_briefing and trip.stage is not :finished
   ui.row(padding: (1, 0), style: Style { reverse: true }, () => {
-    ui.label("Ride the Dam Release", style: look.strong)
+    // The game's name gives way to a very long river number.
+    if not is_on_river or " {name}  {river_keys}  {status} ".size <= width {
+      ui.label("{name}  ", style: look.strong)
+    }
+
+    if is_on_river { ui.label(river_keys) }
     ui.spacer()
-    ui.label("River {trip.river.number}   {look.clock(trip.minute)}   Score {score.total(trip)}")
+    ui.label(status)
   })
 }
 
@@ -64,8 +76,7 @@ fn on_the_river(edit app: App) {
     gauge.show_here(app.trip)
   })
 
-  ui.column(height: :fixed(4), () => menu.show(app.trip))
-  ui.label("? how to play   q quit ", style: look.muted, align: :right)
+  ui.column(height: :fixed(5), () => menu.show(app.trip))
   menu.handle_keys(edit app.trip)
   if ui.is_pressed(:char('?')) { app.is_briefing = true }
 }

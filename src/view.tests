@@ -64,6 +64,7 @@ table Press | key: Str | row: Str {
   scout     | "s"      | "s"
   carry     | "c"      | "c"
   wait      | "w"      | "w"
+  until     | "u"      | "u"
   space     | " "      | "Space"
 }
 
@@ -104,6 +105,8 @@ test "every screen fits, under a title bar with the river, the time and the scor
   for sight in whole_trip(number) {
     (minute, points) = (sight.trip.minute, score.total(sight.trip))
     expect sight.rows[0].ends_with("River {number}   {look.clock(minute)}   Score {points}")
+    expect sight.rows[0].starts_with(" Ride the Dam Release ")
+    expect sight.rows[0].contains("? help  q quit") == (sight.trip.stage is not :finished)
     expect sight.rows.size == 24 and not sight.rows.any(row => row.contains("…"))
   }
 }
@@ -115,6 +118,7 @@ test "the widest river number and a wait of months still leave the title and the
   expect screen.contains(
     "River -9223372036854775808   {look.clock(player.app.trip.minute)}   Score 0"
   )
+  expect screen.contains("? help  q quit")
   expect minutes_shown(screen, "Space") == player.app.trip.minutes_for(:paddle_on)
 }
 
@@ -275,7 +279,7 @@ test "n starts a new river, but only once the trip is over" {
 test "a starts the same river afresh, and n another one" {
   sights = whole_trip(25)
   var player = Player.new(App { trip: sights[sights.size - 1].trip })
-  expect player.press("lmrscw \r").contains("Final score")
+  expect player.press("lmrscwu \r").contains("Final score")
 
   var again = Player.new(player.app)
   _ = again.press("a")
