@@ -1,5 +1,5 @@
 // The releases that have been ordered, and the whole flow that they make together.
-import ./water { Flow, Minute, Place, Release, base_flow }
+import ./water { Flow, Minute, Phase, Place, Release, base_flow }
 
 // The gates open at minute 0, and again at `reopens` if the guide has called. Both releases are
 // alike, so each passes a place as the same pulse, counted from its own opening.
@@ -17,6 +17,54 @@ pub fn Dam.flow_at(self, place: Place, minute: Minute) -> Flow {
   flow = @release.flow_at(place, minute)
   opens = @reopens else return flow
   if minute < opens { flow } else { flow + @release.flow_at(place, minute - opens) - base_flow }
+}
+
+// The minute at which the gates open for the last release that has been ordered.
+pub fn Dam.last_opens(self) -> Minute { @reopens else 0 }
+
+// The whole flow in the first minute of the last release's crest, which is the most that this place
+// ever has.
+pub fn Dam.highest_at(self, place: Place) -> Flow {
+  @flow_at(place, @last_opens() + @release.pulse_at(place).crests)
+}
+
+// Whether this is more than one release brings to that place.
+pub fn Dam.is_surge(self, place: Place, flow: Flow) -> Bool {
+  flow > @release.pulse_at(place).crest
+}
+
+// What the whole river is doing at a place. It's `between` from the end of the first release until
+// the second arrives. If they overlap, that's just the minute in which the river turns.
+pub type Trend = ahead | rising | cresting | falling | between | behind
+
+pub fn Dam.trend(self, place: Place, minute: Minute) -> Trend {
+  // The raft is left behind only when all the water has gone for good.
+  claim (result == :behind) == (minute >= @last_opens() + @release.pulse_at(place).gone)
+  claim if result == :behind {
+    every later: Minute {
+      if later >= minute { @flow_at(place, later) == 10 }
+    }
+  }
+
+  pulse = @release.pulse_at(place)
+  first = pulse.phase(minute)
+  opens = @reopens else return trend_of(first)
+  since = minute - opens
+  if since < pulse.arrives and first != :behind { return trend_of(first) }
+  if since <= pulse.arrives { return :between }
+
+  // The second front is steeper than the first tail, so the river rises with it. Its crest is
+  // level, so the river then falls for as long as that tail lasts.
+  if since > pulse.crests and first == :falling { return :falling }
+  trend_of(pulse.phase(since))
+}
+
+table trend_of(phase: Phase) -> Trend {
+  :ahead    => :ahead
+  :rising   => :rising
+  :cresting => :cresting
+  :falling  => :falling
+  :behind   => :behind
 }
 
 // What a release adds to the river, this long after its gates opened.

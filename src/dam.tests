@@ -31,3 +31,47 @@ test "a release at the end of time changes nothing before it" {
   dam = Dam { release, reopens: Int.max_value() }
   expect dam.flow_at(0, 60) == 110 and dam.flow_at(0, Int.max_value()) == 10
 }
+
+test "the trend is the whole river's" {
+  dam = Dam { release, reopens: 160 }
+  trends = [360, 400, 519, 520, 521, 560, 561, 640, 671, 800].map(minute => dam.trend(300, minute))
+  expect trends == [
+    :ahead,
+    :cresting,
+    :falling,
+    :between,
+    :rising,
+    :cresting,
+    :falling,
+    :cresting,
+    :falling,
+    :behind,
+  ]
+  expect Dam { release, reopens: 500 }.trend(300, each(640, 860)) == :between
+}
+
+test "the river does what its trend says, and is never above its highest" (
+  any: Release,
+  delay: Delay,
+  place: Place,
+) {
+  dam = Dam { release: any, reopens: any.minutes + 10 + delay }
+  flows = List.filled_by(1500, minute => dam.flow_at(place, minute))
+  expect flows.max() == dam.highest_at(place)
+
+  // Each release is rounded down by itself. So where the front gains less than 1 a minute, which
+  // takes a weaker release than any river has, the sum can slip by 1 on its way up.
+  pulse = any.pulse_at(place)
+  slip = if pulse.crest - 10 < pulse.crests - pulse.arrives { 1 } else { 0 }
+  for minute in 1..1490 {
+    (before, now, next) = (flows[minute - 1], flows[minute], flows[minute + 1])
+    expect match dam.trend(place, minute) {
+      :ahead => flows[..minute + 1].max() == 10
+      :rising => before <= now + slip and now <= next + slip
+      :cresting => now >= next and (now == pulse.crest or now == dam.highest_at(place))
+      :falling => before >= now >= next
+      :between => before >= now and flows[minute..].max() == dam.highest_at(place)
+      :behind => flows[minute..].max() == 10
+    }
+  }
+}

@@ -1,5 +1,5 @@
 // Reads both views of the water on every screen of whole trips.
-import ./player { Sight, on_river, on_the_way, trip_count }
+import ./player { Player, Sight, on_river, on_the_way, trip_count }
 
 fn gauge_row(sight: Sight, row: Int) -> Text { "{sight.cells(6 + row, 54, 24).trim()}" }
 
@@ -97,4 +97,41 @@ test "on any river, the water over each mark in the side view is that rapid's" (
     expect marks.map(column => bar_height(sight, column, top: 1, rows: 3))
       == trip.river.rapids.map(rapid => height_for(trip, rapid.place, trip.minute, rows: 3))
   }
+}
+
+// River 1, after a call at 08:00 and this many carries.
+fn called_at_once(carries: Int) -> Player {
+  var player = on_river(1)
+  player.app.trip.act(:call_dam)
+  _ = player.press("c ".repeat(carries))
+  player
+}
+
+fn sight_after(edit player: Player, keys: Str) -> Sight {
+  screen = player.press(keys)
+  Sight.new(player.app.trip, screen)
+}
+
+test "after a call, the timetable has a column for each release, and dims what has passed" {
+  var player = called_at_once(0)
+  sight = sight_after(edit player, "uw")
+  expect List.filled_by(5, row => gauge_row(sight, 7 + row)) == [
+    "Arrives 08:12 10:52",
+    "Crests  08:23 11:03",
+    "m³/s   113   113",
+    "Drops   10:42 13:22",
+    "Gone    10:56 13:36",
+  ]
+  expect player.style_of("08:12").dim and not player.style_of("13:22").dim
+}
+
+test "a surge stands taller than the crests on each side of it" {
+  var player = called_at_once(4)
+  sight = sight_after(edit player, "")
+  expect gauge_row(sight, 0) == "103 m³/s, at the crest"
+    and gauge_row(sight, 9) == "m³/s   103   144"
+
+  // It's 12:18, so the eighth bar is 13:28, and the sixteenth is on the second crest alone.
+  bars = List.filled_by(24, column => bar_height(sight, 54 + column, top: 7, rows: 5))
+  expect bars.max() == bars[7] and bars[7] > bars[0] and bars[0] == bars[15]
 }
