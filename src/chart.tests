@@ -140,3 +140,24 @@ test "a raft that just missed the water is dry, even in a column that had some" 
   screen = player.press("w".repeat(28) + "c " + "w".repeat(90) + "c ")
   expect screen.contains("Lower         │    {"▓".repeat(10)}▒──")
 }
+
+test "the take-out shows the call, the reopening and both releases" {
+  var player = Player.new(App { trip: sample_trip([:scout, :run(:middle), :paddle_on, :call_dam]) })
+  rows = player.press("uuwwwr ").split('\n').list()
+
+  // A column is 10 minutes. The gates reopen at minute 160. The raft is at Lower from 54 to 250,
+  // and runs it at 247, on 10 + 24 + 88 m³/s. It takes out at 263, just ahead of the surge.
+  expect rows[1..11].join("\n") == """
+     Final score 44: Hiker with a boat
+     You took out at 12:23, having run 2 of 2 rapids clean and scouted 1.
+     You called the dam at 08:54, which cost 250 points.
+                                    ▼
+     Dam           │▓▓▓▓▓▓▓▓▓▓▓▓▓▓▓▓▓▓▓▓▓▓▓▓▓▓▓▓▓▓▓▓                   Called  -250
+     Upper         │─━●▓▓▓▓▓▓▓▓▓▓▓▓▓▓▒▓▓▓▓▓▓▓▓▓▓▓▓▓▓▓▒                 Clean   +122
+     Lower         │     ──━━━━━━━━━━━━━━━━━●━▓▓▓▓▓▓▓▓▓▓▓▓▓▓▒░         Clean   +172
+     Take-out      │         ░▒▓▓▓▓▓▓▓▓▓▓▓▓▓▓▓●██▓▓▓▓▓▓▓▓▓▓▓▓▓▒▒░
+                   └┬───────────┬───────────┬───────────┬───────────┬
+                    08:00       10:00       12:00       14:00       16:00
+    """
+  expect rows[22] == "  ▼  the gates reopened at 10:40   █ a surge, higher than either crest"
+}

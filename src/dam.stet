@@ -28,6 +28,16 @@ pub fn Dam.highest_at(self, place: Place) -> Flow {
   @flow_at(place, @last_opens() + @release.pulse_at(place).crests)
 }
 
+// The highest flow at a place from one minute to another, both included.
+pub fn Dam.highest_during(self, place: Place, first: Minute, last: Minute) -> Flow {
+  // The river rises to the first crest, and to the last, and at other times it only falls or holds.
+  crests = @release.pulse_at(place).crests
+  max(
+    @flow_at(place, crests.clamp(first, last)),
+    @flow_at(place, (@last_opens() + crests).clamp(first, last)),
+  )
+}
+
 // Whether this is more than one release brings to that place.
 pub fn Dam.is_surge(self, place: Place, flow: Flow) -> Bool {
   flow > @release.pulse_at(place).crest

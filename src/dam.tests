@@ -1,3 +1,5 @@
+import ./river { River }
+
 const release = Release { minutes: 150, flow: 100 }
 
 type Delay = Int where 0 <= it <= 300
@@ -74,4 +76,23 @@ test "the river does what its trend says, and is never above its highest" (
       :behind => flows[minute..].max() == 10
     }
   }
+}
+
+type Start = Int where 0 <= it <= 1200
+
+test "the highest flow in a stretch of time is found" (
+  number: Int,
+  delay: Delay,
+  place: Place,
+  first: Start,
+  length: Delay,
+) {
+  today = River.new(number).release
+  dam = Dam {
+    release: today,
+    reopens: each<Minute?>(none, today.minutes + 10, today.minutes + 10 + delay),
+  }
+
+  flows = List.filled_by(length + 1, minute => dam.flow_at(place, first + minute))
+  expect flows.max() == dam.highest_during(place, first, first + length)
 }
