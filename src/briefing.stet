@@ -3,7 +3,7 @@ import extra/term_ui as ui
 import ./look
 import ./river { River }
 import ./score
-import ./trip { recovery_minutes }
+import ./trip { call_minutes, recovery_minutes }
 
 pub fn show(today: River) {
   ui.column(height: :fill, gap: 1, padding: (2, 1), children: () => {
@@ -13,14 +13,22 @@ pub fn show(today: River) {
         + "On good water your raft is faster than the release. Hurry, and you'll reach dry rocks ahead of it. "
         + "Dawdle, and it will leave you behind."
     )
-    topic(
-      "Run",
-      "the left, middle or right line. Each needs a range of flows: with less you hit rocks, and with more, waves. "
-        + "The card hints at the worst of both. Class I has no trouble, and each class above it adds some.",
-    )
-    topic("Scout", "to see what every line needs. It's slow, but never wrong.")
-    topic("Carry", "around the rapid, safely and for no points.")
-    topic("Wait", "for the water to rise or fall, or with u until a release arrives.")
+    ui.column(() => {
+      topic(
+        "Run",
+        "the left, middle or right line. Each needs a range of flows: with less you hit rocks, and with more, waves. "
+          + "The card hints at the worst of both. Class I has no trouble, and each class above it adds some.",
+      )
+      topic("Scout", "to see what every line needs. It's slow, but never wrong.")
+      topic("Carry", "around the rapid, safely and for no points.")
+      topic("Wait", "for the water to rise or fall, or with u until a release arrives.")
+      topic(
+        "Call",
+        "the dam with d, once a trip, for a second release like the first. It takes {call_minutes} minutes and costs {score.call_price} points. "
+          + "Beware the surge: where it catches the first one's tail their water adds up, and can flip you on a line that's clean at the crest.",
+      )
+    })
+
     ui.column(() => {
       ui.label("A clean run scores its flow, plus {score.points_per_class} for each class.")
       ui.label(

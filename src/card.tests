@@ -88,7 +88,8 @@ test "the lanes give nothing away until they're scouted, and then they're true" 
     if sight.trip.stage is not :unscouted { continue }
     for side in Side.all {
       expect lane_row(sight, side, 2) == "░░░░░ ?? ░░░░░"
-      expect lane_row(sight, side, 6) == "not scouted" and lane_row(sight, side, 7) == ""
+      expect lane_row(sight, side, 6) == "not scouted"
+      expect lane_row(sight, side, 7) == if sight.border_row() == 17 { "─".repeat(16) } else { "" }
     }
   }
 }

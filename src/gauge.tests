@@ -38,10 +38,11 @@ test "the gauge gives the flow at the raft, and which way it's going" {
 test "the timetable is for the raft's place" {
   for sight in on_the_way(each(0..trip_count)) {
     pulse = sight.trip.river.release.pulse_at(sight.trip.place())
-    expect gauge_row(sight, 8) == "{look.clock(pulse.arrives)}  Arrives"
-    expect gauge_row(sight, 9) == "{look.clock(pulse.crests)}  Crests at {pulse.crest}"
-    expect gauge_row(sight, 10) == "{look.clock(pulse.ebbs)}  Starts to drop"
-    expect gauge_row(sight, 11) == "{look.clock(pulse.gone)}  Gone"
+    top = sight.border_row() - 10
+    expect gauge_row(sight, top) == "{look.clock(pulse.arrives)}  Arrives"
+    expect gauge_row(sight, top + 1) == "{look.clock(pulse.crests)}  Crests at {pulse.crest}"
+    expect gauge_row(sight, top + 2) == "{look.clock(pulse.ebbs)}  Starts to drop"
+    expect gauge_row(sight, top + 3) == "{look.clock(pulse.gone)}  Gone"
   }
 }
 

@@ -3,8 +3,11 @@ import extra/term_ui as ui
 import extra/tui { Key, Run }
 import ./look
 import ./rapid { Outcome }
+import ./score
 import ./trip { Action, Trip }
 import ./water { Minute }
+
+const outlook_width = 36  // what's left of a row after its keys, title and minutes
 
 const bindings: List<(Key, Action)> = [
   (:char('l'), :run(:left)),
@@ -17,6 +20,7 @@ const bindings: List<(Key, Action)> = [
   (:char('c'), :carry),
   (:char('w'), :wait),
   (:char('u'), :wait_for_water),
+  (:char('d'), :call_dam),
   (:char(' '), :recover),
   (:enter, :recover),
   (:char(' '), :paddle_on),
@@ -31,6 +35,12 @@ pub fn handle_keys(edit trip: Trip) {
   }
 }
 
+// Five rows hold the menu, unless everything is on offer at once.
+pub fn height(trip: Trip) -> Size {
+  extras: [Action; 3] = [:scout, :wait_for_water, :call_dam]
+  if extras.all(action => trip.minutes_for(action) is not none) { 6 } else { 5 }
+}
+
 pub fn show(trip: Trip) {
   // The three lines cost the same, so they share a row.
   offer(trip, :run(:middle), "l m r", "Run left, middle or right")
@@ -38,6 +48,7 @@ pub fn show(trip: Trip) {
   offer(trip, :carry, "c", "Carry around it")
   offer(trip, :wait, "w", "Wait in the eddy")
   offer(trip, :wait_for_water, "u", "Wait until water arrives")
+  offer(trip, :call_dam, "d", "Call the dam, -{score.call_price} points")
   if trip.stage is :in_trouble(outcome) { offer(trip, :recover, "Space", recovery(outcome)) }
   offer(trip, :paddle_on, "Space", "Paddle to {trip.next_rapid()?.name else "the take-out"}")
 }
@@ -53,12 +64,16 @@ table recovery(outcome: Outcome) -> Str {
 // One row, if the action is on offer.
 fn offer(trip: Trip, action: Action, keys: Str, title: Str) {
   minutes = trip.minutes_for(action) else return
+  outlook = forecast(trip, action, trip.minute + minutes)
+
+  // Months into a trip the time is wide, and the gap has to give it room.
+  gap = if outlook.char_count() <= outlook_width { "   " } else { " " }
   ui.styled_text(
     runs: [
       Run { text: " {keys.pad_end(7)}", style: look.key },
       Run { text: title.pad_end(26) },
-      Run { text: "{"{minutes}".pad_start(3)} min   ", style: look.strong },
-      Run { text: forecast(trip, action, trip.minute + minutes), style: look.muted },
+      Run { text: "{"{minutes}".pad_start(3)} min{gap}", style: look.strong },
+      Run { text: outlook, style: look.muted },
     ],
     wraps: false,
   )
@@ -68,11 +83,12 @@ fn offer(trip: Trip, action: Action, keys: Str, title: Str) {
 fn forecast(trip: Trip, action: Action, ends: Minute) -> Text {
   match action {
     :run(_) => "on the {trip.flow()} m³/s here now"
+    :call_dam => "its water gets here at {look.clock(trip.arrival_if_called())}"
     :paddle_on => {
       flow = trip.dam().flow_at(trip.next_place(), ends)
       "until {look.clock(ends)}, with {flow} m³/s there"
     }
-    :scout | :carry | :wait | :wait_for_water | :call_dam | :recover => {
+    :scout | :carry | :wait | :wait_for_water | :recover => {
       "until {look.clock(ends)}, with {trip.dam().flow_at(trip.place(), ends)} m³/s here"
     }
   }

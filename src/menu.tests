@@ -3,9 +3,9 @@
 import ./app { App }
 import ./player { Player, Sight, on_the_way, trip_count }
 
-// The rows that aren't blank, with single spaces between their words.
+// The rows under the card that aren't blank, with single spaces between their words.
 fn menu_rows(sight: Sight) -> List<Text> {
-  rows = sight.rows[19..].filter(row => not row.is_blank())
+  rows = sight.rows[sight.border_row() + 1..].filter(row => not row.is_blank())
   rows.map(row => row.words().list().join(" "))
 }
 
@@ -20,6 +20,14 @@ fn in_hindsight(before: Trip, action: Action) -> Text {
   minutes = later.minute - before.minute
   if action is :run(_) and later.crossings.last() is some(:ran(run)) {
     return "{minutes} min on the {run.flow} m³/s here now"
+  }
+
+  if action is :call_dam {
+    // The call's water is the last that can be waited for.
+    var waited = copy later
+    while waited.minutes_for(:wait_for_water) is not none { waited.act(:wait_for_water) }
+    price = score.total(later) - score.total(before)
+    return "{price} points {minutes} min its water gets here at {look.clock(waited.minute)}"
   }
 
   place = if later.place() == before.place() { "here" } else { "there" }
@@ -37,6 +45,10 @@ fn rows_in_hindsight(trip: Trip) -> List<Text> {
     rows.push("w Wait in the eddy {in_hindsight(trip, :wait)}")
     if trip.minute < trip.pulse().arrives {
       rows.push("u Wait until water arrives {in_hindsight(trip, :wait_for_water)}")
+    }
+
+    if not trip.log.any(step => step.action == :call_dam) {
+      rows.push("d Call the dam, {in_hindsight(trip, :call_dam)}")
     }
 
     return rows
@@ -77,6 +89,7 @@ const keys: List<(Text, Text)> = [
   ("c", "c "),
   ("w", "w "),
   ("u", "u "),
+  ("d", "d "),
   (" ", "Space "),
   ("\r", "Space "),
 ]
@@ -101,18 +114,18 @@ test "all the way down, a key makes one move at its row's cost, or none if it ha
 test "other keys, the briefing, a resize and the real clock leave the trip as it is" {
   var others = "\t\x7f\x1b[B"
   for char in u8('!')..=u8('~') {
-    if not "lmrscwuq?".has(char) { others.push_char(Char(char)) }
+    if not "lmrscwudq?".has(char) { others.push_char(Char(char)) }
   }
 
   leave_briefing = each(" ", "\r", "\x1b")
   for sight in on_the_way(15) {
     var player = Player.new(App { trip: sight.trip })
     _ = player.press(others)
-    _ = player.press("?lmrscwu")
+    _ = player.press("?lmrscwud")
     _ = player.press(leave_briefing)
     player.session.advance(1h)
     player.session.resize((40, 10))
-    _ = player.press("lmrscwu \r")
+    _ = player.press("lmrscwud \r")
     player.session.resize((80, 24))
     expect player.press("") == sight.rows.join("\n") and player.app.trip == sight.trip
   }

@@ -50,6 +50,11 @@ pub fn Sight.cells(self, row: Int, column: Int, width: Int) -> Text {
   text
 }
 
+// The row with the bottom border of the card and the gauge, which is higher over a full menu.
+pub fn Sight.border_row(self) -> Size {
+  @rows.find_where(row => row.starts_with("╰")) else panic("the card has a border")
+}
+
 // The tests of the screen's parts each play this many trips.
 pub const trip_count = 40
 

@@ -5,7 +5,7 @@ import ./river { River }
 import ./water { Flow, Minute, Place, Pulse, base_flow }
 
 pub const wait_minutes = 5
-const call_minutes = 10
+pub const call_minutes = 10
 
 pub type Action = run(Side) | scout | carry | wait | wait_for_water | call_dam | recover | paddle_on
 
@@ -79,7 +79,7 @@ pub fn Trip.dam(self) -> Dam {
 }
 
 // When the gates reopen for a call that begins at this minute.
-pub fn Trip.reopening(self, began: Minute) -> Minute {
+fn Trip.reopening(self, began: Minute) -> Minute {
   max(began + call_minutes, @river.release.shuts())
 }
 
@@ -152,6 +152,9 @@ fn paddle_minutes(distance: Place, flow: Flow) -> Int {
 
   (distance * (5 * flow + 130)).ceil_div(10 * flow)
 }
+
+// When the water would arrive here, if the guide called now. The menu shows this.
+pub fn Trip.arrival_if_called(self) -> Minute { @reopening(@minute) + @pulse().arrives }
 
 // How long it is until a release next arrives here, if one is still to come.
 fn Trip.minutes_to_water(self) -> Int? {
@@ -277,6 +280,11 @@ pub fn Trip.act(edit self, action: Action) uses nothing {
   claim if succeeds and action is :scout { @stage is :scouted }
   claim if action is :wait | :wait_for_water | :call_dam { @stage == before.stage }
   claim if action is not :paddle_on { @stop == before.stop }
+
+  // A call's water arrives in the minute that the menu gave.
+  claim if succeeds and action is :call_dam {
+    @dam().reopens is some(opens) and opens + @pulse().arrives == before.arrival_if_called()
+  }
 
   // Only a call orders more water, and no action changes the water at a minute that has come.
   claim if succeeds and action is :call_dam {

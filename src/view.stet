@@ -71,12 +71,15 @@ fn at_the_briefing(edit app: App) {
 
 fn on_the_river(edit app: App) {
   gauge.show_river(app.trip)
-  ui.row(height: :fixed(14), () => {
+
+  // The menu's sixth row comes out of these. It's needed only before scouting and before a call,
+  // when the card has no ranges to show and the gauge has one release.
+  ui.row(height: :fill, () => {
     card.show(app.trip)
     gauge.show_here(app.trip)
   })
 
-  ui.column(height: :fixed(5), () => menu.show(app.trip))
+  ui.column(height: :fixed(menu.height(app.trip)), () => menu.show(app.trip))
   menu.handle_keys(edit app.trip)
   if ui.is_pressed(:char('?')) { app.is_briefing = true }
 }

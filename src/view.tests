@@ -65,6 +65,7 @@ table Press | key: Str | row: Str {
   carry     | "c"      | "c"
   wait      | "w"      | "w"
   until     | "u"      | "u"
+  call      | "d"      | "d"
   space     | " "      | "Space"
 }
 
@@ -120,6 +121,17 @@ test "the widest river number and a wait of months still leave the title and the
   )
   expect screen.contains("? help  q quit")
   expect minutes_shown(screen, "Space") == player.app.trip.minutes_for(:paddle_on)
+}
+
+test "a call that's made months late still leaves every time and flow whole" {
+  var player = on_river(Int.min_value())
+  for _ in 0..30_000 { player.app.trip.act(:wait) }
+  for key in "wdu{"wwww".repeat(5)}c c ".chars {
+    screen = player.press("{key}")
+    expect screen.contains("+104d") and not screen.contains("…")
+  }
+
+  expect not player.press("c ".repeat(10)).contains("…")
 }
 
 test "an unscouted card gives hints, and keeps the lines hidden" {
@@ -279,7 +291,7 @@ test "n starts a new river, but only once the trip is over" {
 test "a starts the same river afresh, and n another one" {
   sights = whole_trip(25)
   var player = Player.new(App { trip: sights[sights.size - 1].trip })
-  expect player.press("lmrscwu \r").contains("Final score")
+  expect player.press("lmrscwud \r").contains("Final score")
 
   var again = Player.new(player.app)
   _ = again.press("a")
@@ -302,6 +314,9 @@ test "the briefing gives this river's numbers, and the points and minutes in NOT
   words = player.press("").words().list().join(" ")
   expect words.contains("At 08:00 the dam lets out 105 m³/s for 150 minutes")
   expect words.contains("You have 12 rapids and 33.5 km to go.")
+  expect words.contains("or with u until a release arrives")
+  expect words.contains("Call the dam with d, once a trip") and words.contains("Beware the surge")
+  expect words.contains("It takes 10 minutes and costs 250 points.")
   expect words.contains("A clean run scores its flow, plus 10 for each class.")
   expect words.contains("A scrape or a swamping scores nothing, and takes 15 minutes to put right.")
   expect words.contains("A flip or a pin loses 50, and takes 35 or 45 minutes.")
