@@ -1,26 +1,28 @@
 // Compares the chart at the end of whole trips with what was seen on the way down.
 import ./app { App }
-import ./player { Player, Sight, trip_count, whole_trip }
+import ./player { Player, Sight, openings, trip_count, whole_flow, whole_trip }
 import ./samples { sample_trip }
 
 const top_row = 5
 const first_column = 16
 const columns = 49
 
-// The fewest minutes to a column that fit both the trip and the release.
+// The fewest minutes to a column that fit both the trip and the releases.
 fn minutes_per_column(trip: Trip) -> Int {
-  gone = trip.river.release.pulse_at(trip.river.take_out).gone
+  last_opens = openings(trip).last() else panic("the gates open")
+  gone = last_opens + trip.river.release.pulse_at(trip.river.take_out).gone
   var minutes = 1
   while columns * minutes <= max(trip.minute, gone) { minutes += 1 }
   minutes
 }
 
-// The highest water at a place during one column, in thirds of the release.
+// The highest water at a place during one column, in thirds of one release, or else a surge.
 fn shade(trip: Trip, place: Place, column: Int, minutes: Int) -> Char {
   release = trip.river.release
-  flows = List.filled_by(minutes, minute => release.flow_at(place, column * minutes + minute))
+  flows = List.filled_by(minutes, minute => whole_flow(trip, place, column * minutes + minute))
   extra = (flows.max() else panic("a column has a minute")) - 10
   if extra == 0 { return ' ' }
+  if extra + 10 > release.pulse_at(place).crest { return '█' }
   if 3 * extra <= release.flow { return '░' }
   if 3 * extra <= 2 * release.flow { '▒' } else { '▓' }
 }
@@ -34,13 +36,16 @@ fn expect_row(chart: Sight, row: Int, name: Str, place: Place, stay: Stay?) {
 
   // The raft's marks cover the water, so they have to say whether it had any, minute by minute.
   if stay is some(raft) {
-    release = chart.trip.river.release
     for minute in raft.came..=raft.left { cells[minute / minutes] = '─' }
     for minute in raft.came..=raft.left {
-      if release.flow_at(place, minute) > 10 { cells[minute / minutes] = '━' }
+      if whole_flow(chart.trip, place, minute) > 10 { cells[minute / minutes] = '━' }
     }
 
-    cells[raft.passed / minutes] = if release.flow_at(place, raft.passed) > 10 { '●' } else { '○' }
+    cells[raft.passed / minutes] = if whole_flow(chart.trip, place, raft.passed) > 10 {
+      '●'
+    } else {
+      '○'
+    }
   }
 
   plot = cells.map(cell => "{cell}").join("")
@@ -62,6 +67,11 @@ fn expect_true_plot(sights: [Sight]) {
   chart = sights[sights.size - 1]
   (river, end) = (chart.trip.river, chart.trip.minute)
   expect_row(chart, 0, "Dam", 0, none)
+  expect chart.rows[top_row - 1] == match openings(chart.trip) {
+    [_, opens] => " ".repeat(first_column + opens / minutes_per_column(chart.trip)) + "▼"
+    else => ""
+  }
+
   for stop, rapid in river.rapids {
     expect_row(chart, 1 + stop, rapid.name, rapid.place, stay_at(sights, stop))
   }
@@ -95,12 +105,14 @@ test "each time on the axis is the hour that falls in its column" {
 test "the results and the score are the ones that the cards gave on the way" {
   sights = whole_trip(each(0..trip_count))
   chart = sights[sights.size - 1]
+  call = chart.trip.log.first_where(step => step.action == :call_dam)
   var total = 0, clean = 0
   for stop in 0..12 {
     card =
       sights.first_where(sight => sight.trip.crossings.size > stop) else panic("it was crossed")
     [verdict, points, "points"] = card.cells(6, 2, 48).words().list() else panic("it has a result")
     total += points.to_int() else panic("the points are a number")
+    if call?.stop == stop { total -= 250 }
     if verdict == "Clean!" { clean += 1 }
 
     expected = if verdict == "Carried." { "Carried" } else { "{verdict.trim_suffix("!")} {points}" }
@@ -110,9 +122,17 @@ test "the results and the score are the ones that the cards gave on the way" {
 
   scouted =
     Set.of(sights.filter(sight => sight.trip.stage is :scouted).map(sight => sight.trip.stop))
-  expect chart.rows[2] == " Final score {total}: {score.rank(total)}"
-  expect chart.rows[3]
+  top = if call is none { 2 } else { 1 }
+  expect chart.rows[top] == " Final score {total}: {score.rank(total)}"
+  expect chart.rows[top + 1]
     == " You took out at {look.clock(chart.trip.minute)}, having run {clean} of 12 rapids clean and scouted {scouted.size}."
+
+  expect chart.cells(top_row, 66, 14).trim() == if call is none { "" } else { "Called  -250" }
+  if call is some(step) {
+    expect chart.rows[3]
+      == " You called the dam at {look.clock(step.start)}, which cost 250 points."
+    expect chart.rows[22].contains("reopened at {look.clock(openings(chart.trip)[1])} ")
+  }
 }
 
 test "the chart tells a raft that outran the water from one that waited for it" {

@@ -1,5 +1,5 @@
 // Reads both views of the water on every screen of whole trips.
-import ./player { Player, Sight, on_river, on_the_way, trip_count }
+import ./player { Player, Sight, on_river, on_the_way, openings, trip_count, whole_flow }
 
 fn gauge_row(sight: Sight, row: Int) -> Text { "{sight.cells(6 + row, 54, 24).trim()}" }
 
@@ -16,28 +16,80 @@ fn bar_height(sight: Sight, column: Int, top: Int, rows: Int) -> Int {
   height
 }
 
-// A full bar is the flow at the dam while the gates are open.
-fn height_for(trip: Trip, place: Place, minute: Minute, rows: Int) -> Int {
+// A full bar is the flow at the dam while the gates are open, or the highest surge if that's more.
+// This tries each minute of the second release's rise, at every place.
+fn fullest(trip: Trip) -> Int {
   release = trip.river.release
-  release.flow_at(place, minute) * 8 * rows / release.flow_at(0, 60)
+  var highest = release.flow_at(0, 60)
+  [_, opens] = openings(trip) else return highest
+  for place in 0..=trip.river.take_out {
+    pulse = release.pulse_at(place)
+    for minute in pulse.arrives..=pulse.crests {
+      highest = max(highest, whole_flow(trip, place, opens + minute))
+    }
+  }
+
+  highest
+}
+
+// Each screen on the way, and the flow that fills its bars. That changes only with the call.
+fn with_scale(number: Int) -> List<(Sight, Int)> {
+  sights = on_the_way(number)
+  (before, after) = (fullest(sights[0].trip), fullest(sights[sights.size - 1].trip))
+  sights.map(sight => (sight, if sight.trip.called is none { before } else { after }))
+}
+
+// A bar is rounded down, and a surge's is rounded up.
+fn height_for(trip: Trip, place: Place, minute: Minute, rows: Int, full: Int) -> Int {
+  flow = whole_flow(trip, place, minute)
+  expect flow <= full
+  rounding = if flow > trip.river.release.pulse_at(place).crest { full - 1 } else { 0 }
+  (flow * 8 * rows + rounding) / full
+}
+
+// The words for the trend, from how many of each release's turns have come.
+fn trend_for(trip: Trip) -> Str {
+  pulse = trip.pulse()
+  turns = [pulse.arrives + 1, pulse.crests, pulse.ebbs + 1, pulse.gone]
+  passed = openings(trip).map(opens => turns.count(minute => opens + minute <= trip.minute))
+  words = ["not here yet", "rising", "at the crest", "falling", "left behind"]
+  [_, opens] = openings(trip) else return words[passed[0]]
+  match (passed[0], passed[1]) {
+    (4, 0) => "more to come"
+    (_, 0) if trip.minute == opens + pulse.arrives => "more to come"
+    (first, 0) => words[first]
+    (3, 2) if trip.minute > opens + pulse.crests => "falling"
+    (_, second) => words[second]
+  }
 }
 
 test "the gauge gives the flow at the raft, and which way it's going" {
   for sight in on_the_way(each(0..trip_count)) {
-    (trip, pulse) = (sight.trip, sight.trip.pulse())
+    trip = sight.trip
     expect sight.rows[5].contains("╭ Water at km {trip.place() / 10}.{trip.place() % 10} ─")
-
-    words = ["not here yet", "rising", "at the crest", "falling", "left behind"]
-    passed = [pulse.arrives + 1, pulse.crests, pulse.ebbs + 1, pulse.gone].count(
-      minute => minute <= trip.minute
-    )
-    expect gauge_row(sight, 0) == "{trip.flow()} m³/s, {words[passed]}"
+    expect gauge_row(sight, 0)
+      == "{whole_flow(trip, trip.place(), trip.minute)} m³/s, {trend_for(trip)}"
   }
 }
 
 test "the timetable is for the raft's place" {
   for sight in on_the_way(each(0..trip_count)) {
     pulse = sight.trip.river.release.pulse_at(sight.trip.place())
+    if openings(sight.trip) is [_, opens] {
+      times = [pulse.arrives, pulse.crests, pulse.ebbs, pulse.gone].map(
+        minute => "{look.clock(minute)} {look.clock(opens + minute)}"
+      )
+      second_crest = whole_flow(sight.trip, sight.trip.place(), opens + pulse.crests)
+      expect List.filled_by(5, row => gauge_row(sight, 7 + row).words().list().join(" ")) == [
+        "Arrives {times[0]}",
+        "Crests {times[1]}",
+        "m³/s {pulse.crest} {second_crest}",
+        "Drops {times[2]}",
+        "Gone {times[3]}",
+      ]
+      continue
+    }
+
     top = sight.border_row() - 10
     expect gauge_row(sight, top) == "{look.clock(pulse.arrives)}  Arrives"
     expect gauge_row(sight, top + 1) == "{look.clock(pulse.crests)}  Crests at {pulse.crest}"
@@ -47,12 +99,17 @@ test "the timetable is for the raft's place" {
 }
 
 test "the gauge's bars begin now, and each is the water here at the time under it" {
-  for sight in on_the_way(each(0..trip_count)) {
+  for (sight, full) in with_scale(each(0..trip_count)) {
     // The hours are six columns apart, so a column is ten minutes.
     expect sight.cells(12, 54, 24) == "now   +1h   +2h   +3h   "
     for column in 0..24 {
-      expect bar_height(sight, 54 + column, top: 7, rows: 5)
-        == height_for(sight.trip, sight.trip.place(), sight.trip.minute + 10 * column, rows: 5)
+      expect bar_height(sight, 54 + column, top: 7, rows: 5) == height_for(
+        sight.trip,
+        sight.trip.place(),
+        sight.trip.minute + 10 * column,
+        rows: 5,
+        full: full,
+      )
     }
   }
 }
@@ -61,13 +118,13 @@ test "the gauge's bars begin now, and each is the water here at the time under i
 fn column_of(trip: Trip, place: Place) -> Int { 4 + 71 * place / trip.river.take_out }
 
 test "the side view has the water as it is now, and marks the raft and each rapid" {
-  for sight in on_the_way(each(0..trip_count)) {
+  for (sight, full) in with_scale(each(0..trip_count)) {
     trip = sight.trip
     for offset in 0..=71 {
       marked = trip.river.rapids.first_where(rapid => column_of(trip, rapid.place) == 4 + offset)
       place = marked?.place else (trip.river.take_out * offset / 71)
       expect bar_height(sight, 4 + offset, top: 1, rows: 3)
-        == height_for(trip, place, trip.minute, rows: 3)
+        == height_for(trip, place, trip.minute, rows: 3, full: full)
     }
 
     expect sight.cells(4, 1, 3) == "Dam" and sight.cells(4, 76, 3) == "Out"
@@ -91,12 +148,13 @@ test "the side view doesn't float a raft that the water has yet to reach" {
 
 // This finds each place by its mark on the screen, and shares no arithmetic with the drawing.
 test "on any river, the water over each mark in the side view is that rapid's" (number: u32) {
-  for sight in on_the_way(number) {
+  for (sight, full) in with_scale(number) {
     trip = sight.trip
     marks =
       List.filled_by(80, column => column).filter(column => sight.cell(4, column) is 'x' | '▲')
-    expect marks.map(column => bar_height(sight, column, top: 1, rows: 3))
-      == trip.river.rapids.map(rapid => height_for(trip, rapid.place, trip.minute, rows: 3))
+    expect marks.map(column => bar_height(sight, column, top: 1, rows: 3)) == trip.river.rapids.map(
+      rapid => height_for(trip, rapid.place, trip.minute, rows: 3, full: full)
+    )
   }
 }
 

@@ -1,7 +1,7 @@
 // Reads the menu on every screen of whole trips, and then does what it offers, to see if it was
 // right.
 import ./app { App }
-import ./player { Player, Sight, on_the_way, trip_count }
+import ./player { Player, Sight, on_the_way, openings, trip_count }
 
 // The rows under the card that aren't blank, with single spaces between their words.
 fn menu_rows(sight: Sight) -> List<Text> {
@@ -43,7 +43,7 @@ fn rows_in_hindsight(trip: Trip) -> List<Text> {
 
     rows.push("c Carry around it {in_hindsight(trip, :carry)}")
     rows.push("w Wait in the eddy {in_hindsight(trip, :wait)}")
-    if trip.minute < trip.pulse().arrives {
+    if openings(trip).any(opens => trip.minute < opens + trip.pulse().arrives) {
       rows.push("u Wait until water arrives {in_hindsight(trip, :wait_for_water)}")
     }
 
@@ -95,7 +95,7 @@ const keys: List<(Text, Text)> = [
 ]
 
 test "all the way down, a key makes one move at its row's cost, or none if it has no row" {
-  for sight in on_the_way(each(3, 15, 27, 39)) {
+  for sight in on_the_way(each(3, 15, 27, 39, 43, 51)) {
     for (key, label) in keys {
       var player = Player.new(App { trip: sight.trip })
       _ = player.press(key)

@@ -3,10 +3,11 @@ import random { Rng }
 import extra/term_ui as ui
 import extra/tui { Frame, Style }
 import ./app { App }
+import ./dam { Trend }
 import ./rapid { Outcome, Side }
-import ./trip { Action, Trip }
+import ./trip { Action, Stage, Trip }
 import ./view
-import ./water { Phase }
+import ./water { Minute, Phase, Place }
 
 pub data Player { app: App, session: ui.Session }
 
@@ -55,29 +56,67 @@ pub fn Sight.border_row(self) -> Size {
   @rows.find_where(row => row.starts_with("╰")) else panic("the card has a border")
 }
 
-// The tests of the screen's parts each play this many trips.
-pub const trip_count = 40
+// The tests of the screen's parts each play this many trips. The last twenty call the dam.
+pub const trip_count = 60
+const first_caller = 40
 
 // Every screen of one whole trip, from the first rapid to the chart. The number chooses the river,
 // and how well it's run.
 pub fn whole_trip(number: Int) -> List<Sight> {
   var player = on_river(number), rng = random.new(number), sights = List<Sight>()
 
-  // One guide sleeps through the release.
-  var keys = if number == 0 { "w".repeat(150) } else { "" }
+  // One guide sleeps through the release, one through both, and one calls only after midnight.
+  var keys = match number {
+    0 => "w".repeat(150)
+    40 => "d" + "w".repeat(80)
+    41 => "w".repeat(200)
+    else => ""
+  }
+
   loop {
     screen = player.press(keys)
     sights.push(Sight.new(player.app.trip, screen))
     if player.app.trip.stage is :finished { return sights }
-    keys = key_for(
-      choose(player.app.trip, edit rng, skill: number % 10, is_hurried: number >= trip_count / 2)
-    )
+    trip = player.app.trip
+    style = number % trip_count
+    call = if style >= first_caller {
+      choose_call(trip, edit rng, style - first_caller)
+    } else {
+      none
+    }
+
+    keys =
+      key_for(call else choose(trip, edit rng, skill: number % 10, is_hurried: 20 <= style < 50))
   }
+}
+
+// The minutes at which the gates have been told to open, worked out from the log.
+pub fn openings(trip: Trip) -> List<Int> {
+  call = trip.log.first_where(step => step.action == :call_dam) else return [0]
+  [0, max(call.start + call.minutes, trip.river.release.minutes + 10)]
+}
+
+// A plain model of the water: the base flow, once, plus what each release brings.
+pub fn whole_flow(trip: Trip, place: Place, minute: Minute) -> Int {
+  begun = openings(trip).filter(opens => opens <= minute)
+  10 + begun.sum(opens => trip.river.release.flow_at(place, minute - opens) - 10)
 }
 
 // The screens before the chart.
 pub fn on_the_way(number: Int) -> List<Sight> {
   whole_trip(number).filter(sight => sight.trip.stage is not :finished)
+}
+
+// Callers 0 to 7 call at the first rapid or the second, and so have a surge. Each of the rest calls
+// at a rapid of its own. They all wait for water now and then.
+fn choose_call(trip: Trip, edit rng: Rng, caller: Int) -> Action? {
+  stop = if caller < 8 { caller % 2 } else { caller - 8 }
+  if trip.stop == stop and trip.minutes_for(:call_dam) is not none { return :call_dam }
+  if trip.minutes_for(:wait_for_water) is not none and rng.below(4) == 0 { return :wait_for_water }
+
+  // Sitting in the second release's rise is what meets a surge.
+  is_rising = trip.dam().trend(trip.place(), trip.minute) == :rising
+  if trip.is_above_rapid() and is_rising and rng.below(10) < 8 { :wait } else { none }
 }
 
 // Random keys would lose the water within a few rapids, and then see nothing but dry rocks. So this
@@ -112,7 +151,7 @@ table key_for(action: Action) -> Str {
 // The screen's tests can only catch a lie on a screen that these trips reach.
 test "the trips meet every kind of water, card and mishap, even far down the river" {
   var trips = List<Trip>()
-  for number in 0..trip_count {
+  for number in 0..first_caller {
     for sight in on_the_way(number) {
       if sight.trip.stop >= 6 { trips.push(sight.trip) }
     }
@@ -137,4 +176,23 @@ test "the trips meet every kind of water, card and mishap, even far down the riv
 
   expect trips.any(trip => trip.stage is :below and trip.crossings.last() is some(:carried))
   expect trips.any(trip => trip.minute > 16 * 60)  // It's past midnight.
+}
+
+test "the callers meet every trend, and run, scout and flip in a surge" {
+  set_time_limit(120s)
+  var trips = List<Trip>()
+  for number in first_caller..trip_count {
+    for sight in on_the_way(number) {
+      if sight.trip.called is not none { trips.push(sight.trip) }
+    }
+  }
+
+  expect Set.of(trips.map(trip => trip.dam().trend(trip.place(), trip.minute))).size
+    == Trend.all.size
+  surges = trips.filter(trip => trip.dam().is_surge(trip.place(), trip.flow()))
+  for stage in [Stage.unscouted, :scouted, :in_trouble(:flipped), :below] {
+    expect surges.any(trip => trip.stage == stage)
+  }
+
+  expect trips.any(trip => trip.dam().last_opens() > 16 * 60)  // The gates reopen after midnight.
 }

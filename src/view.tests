@@ -211,7 +211,7 @@ test "what a scouted card says of a line is what happens" (
     for action in [Action.carry, :paddle_on] { player.app.trip.act(action) }
   }
 
-  _ = player.press("s")
+  _ = player.press(each("s", "sdu"))
   for _ in 0..waits { player.app.trip.act(:wait) }
 
   promise = result_promised(hazard_shown(player.press(""), lane))

@@ -1,6 +1,7 @@
 // Types into the built program, PROGRAM, on a terminal of its own, and checks what it draws.
 //
-// It plays one trip from the briefing to the chart. Whole screens are tested in src/view.tests.
+// It plays one trip from the briefing to the chart, and another that calls the dam. Whole screens
+// are tested in src/view.tests.
 import exec
 import net
 import settings
@@ -36,6 +37,13 @@ fn main() {
   wait_for(terminal, edit screen, "needs")
   terminal.add("c ".repeat(12).bytes)
   wait_for(terminal, edit screen, "Final score 0")
+
+  terminal.add("ad".bytes)
+  wait_for(terminal, edit screen, "08:10   Score -250")
+  terminal.add("u".bytes)
+  wait_for(terminal, edit screen, "08:12   Score -250")
+  terminal.add("c ".repeat(12).bytes)
+  wait_for(terminal, edit screen, "the gates reopened")
   terminal.add("q".bytes)
 
   // Read to the end, since it can't end while the terminal's buffer is full.
