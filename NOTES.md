@@ -27,7 +27,7 @@ None.
 - Below a line's range the raft scrapes, and below 70% of its low end it pins. Above the range it swamps, and above 120% of its high end it flips.
 - The class is I, plus one for each line that would scrape or swamp and two for each that would pin or flip, up to V.
 - A rapid is scouted once. Its report then follows the flow for as long as the raft stays there, waiting or calling. Scouting and waiting needn't lead to a clean line.
-- The raft can wait only above a rapid. There's no nightfall and no limit on waiting, and a time on a later day reads like 02:00+1d.
+- The raft can wait only above a rapid. There's no nightfall and no limit on waiting, and a time on a later day reads like 02:00+1d. The timetable has room for up to +999d.
 - A clean run scores its flow plus 10 for each class, a pin or a flip loses 50, and anything else scores 0. The finishing time doesn't count.
 - Recovering takes 15 minutes after a scrape or a swamping, 35 after a flip and 45 after a pin.
 - Forecasts count the releases that have been ordered so far. After a call the timetable has a column for each, and gives a crest as the whole flow in its first minute.
@@ -39,6 +39,7 @@ None.
 - The ranks begin at 0, 300, 800, 1150 and 1400 points on every river, even one where the top rank is out of reach.
 - Any 64-bit whole number is a river. A random one is from 1 to 99999, and by chance may be the one just run.
 - A terminal that's smaller than 80 by 24 takes no key but quit, so that no move is made with its cost cut off.
+- On the river, the hint for ? and q is in the title bar, where the game's name gives way to a very long river number.
 - At the take-out, the only keys are a, n and q, so ? doesn't bring the briefing back there.
 - Capital letters do nothing.
 - Nothing is saved, and q quits at once.

@@ -2,8 +2,9 @@
 
 A rafting game for the terminal. A dam lets out water for a couple of hours, and you guide a raft
 down twelve rapids on it. Scouting is slow and guessing is risky, and all the while the water moves
-on, so you can outrun it or be left behind. The trip ends with a score and a chart of your progress
-against the water.
+on, so you can outrun it or be left behind. Once a trip you can buy a second release, which makes a
+surge where it catches the first. The trip ends with a score and a chart of your progress against
+the water.
 
     stet build
     tmp/main              # a random river
@@ -17,6 +18,8 @@ It needs a UTF-8 terminal of at least 80 by 24, and opens on a page that says ho
 | `s` | Scout: see each line's hazard, and the flows that it needs |
 | `c` | Carry around the rapid |
 | `w` | Wait five minutes |
+| `u` | Wait until the next release arrives here |
+| `d` | Call the dam for a second release: once a trip, for 10 minutes and 250 points |
 | Space or Enter | Recover from a mishap, or paddle on |
 | `a`, `n` | At the take-out: this river again, or a new one |
 | `?` | On the river: how to play |
@@ -27,25 +30,32 @@ The proofs are about the rules, and stop short of the screen. Each holds for eve
 
 - **Time.** An action moves the clock by exactly its quoted cost, which is at least a minute, and
   the clock is always the sum of those costs. Running, scouting and carrying cost that rapid's own
-  minutes, a wait 5, recovering 15, 35 or 45 as NOTES.md says, and paddling 5 + 130 / flow minutes a
-  kilometer, rounded up. An action that isn't on offer changes nothing.
-- **Scouting.** The report gives each line's true range, which holds however long you then wait. A
-  run ends as the report says at that minute. A line is clean exactly when the flow is in its range,
-  with rocks below that and waves above. It pins below 70% of the low end, and flips above 120% of
-  the high end.
+  minutes, a wait 5, a call 10, recovering 15, 35 or 45 as NOTES.md says, and paddling
+  5 + 130 / flow minutes a kilometer, rounded up. An action that isn't on offer changes nothing.
+- **The call** is on offer above a rapid, until it's been made. The gates reopen as it ends, but
+  never before they've shut, and its water arrives in the minute that was quoted. It changes no
+  water anywhere until its release arrives there, and from then on adds exactly that release's.
+- **Waiting for water** is on offer above a rapid whenever a release has yet to arrive there, and
+  ends in the minute that the next one does. Like the call, it leaves the raft and its report alone.
+- **Scouting.** The report gives each line's true range, which holds however long you then wait,
+  even in a surge. A run ends as the report says at that minute. A line is clean exactly when the
+  flow is in its range, with rocks below that and waves above. It pins below 70% of the low end, and
+  flips above 120% of the high end.
 - **Difficulty.** A run's outcome and class come from the flow at that rapid in the minute that the
   run starts. The class counts the three lines' mishaps as NOTES.md says, and the hints are given
   the worst rocks and the worst waves among them. A carry never ends in trouble.
-- **The water.** The release's front takes 12 minutes a kilometer and its tail 16. Before and after
-  it there's only the base flow, and in between it rises once and falls once. A kilometer or more
+- **The water.** A release's front takes 12 minutes a kilometer and its tail 16. Before and after
+  that it brings nothing, and in between it rises once and falls once. A kilometer or more
   downstream, it arrives later, ends later, lasts longer and crests no higher. The crest is as high
-  as it takes for the pulse to hold the water that left the dam, rounded down.
-- **The past.** No action changes the river, an earlier result or the log of earlier moves. No rapid
-  is skipped or crossed twice.
-- **The score** is the sum of the rapids' points. A clean run gains its flow plus 10 for each class,
-  a pin or a flip loses 50, and anything else scores 0.
-- **Finishing.** Until the take-out there's always a move besides waiting, and each such move brings
-  the end nearer. Taking an action can't panic, unless the clock passes 2^63 minutes.
+  as it takes for the pulse to hold the water that left the dam, rounded down. The whole flow is the
+  base flow, once, plus what each release brings. The trend is "left behind" exactly when the last
+  release has gone, and then no more water comes unless you call.
+- **The past.** No action changes the river, an earlier result, the log of earlier moves or the
+  water at an earlier minute. No rapid is skipped or crossed twice.
+- **The score** is the sum of the rapids' points, less 250 for a call. A clean run gains its flow
+  plus 10 for each class, a pin or a flip loses 50, and anything else scores 0.
+- **Finishing.** Until the take-out there's always a move besides waiting, and only so many such
+  moves can be made. Taking an action can't panic, unless the clock passes 2^63 minutes.
 - **Rivers.** Every number makes a river, without a panic, of twelve rapids in order. The
   guidebook's tips are true. No line is clean at the base flow, and every rapid has a line that's
   clean at some minute. That isn't a promise that the raft can be there in that minute.
@@ -55,11 +65,14 @@ input.
 
 ## What's only tested
 - Everything on the screen, including that the minutes, hints and scouting reports that you read
-  there are the ones that the rules use. The tests play forty whole trips by their keys, and on
-  every screen they compare the card, the gauge, the side view and the title bar with the rules.
+  there are the ones that the rules use. The tests play sixty whole trips by their keys, twenty of
+  them with a call, and on every screen they compare the card, the gauge, the side view and the
+  title bar with the rules.
   They also do what each row of the menu offers, to see that its minutes and its water come true,
   and compare the chart with what was seen on the way. The side view's water at each rapid and the
   chart's plot are checked on generated rivers too.
+- The other words for the trend, and finding the highest flow, which scales the bars and shades the
+  chart.
 - Which key makes which move, and that other keys, the briefing, a resize and real time make none.
 - The same river and keys give the same trip, and river 1 stays the river that it is.
 - The flows at a place, added up minute by minute, come to the water that left the dam, apart from
@@ -70,8 +83,8 @@ input.
 - That drawing the screen doesn't panic. Its indexes and arithmetic are checked as it runs.
 
 ## The code
-The rules are in src/water.stet, rapid.stet, river.stet, trip.stet and score.stet, which know nothing
-of the screen. src/view.stet lays the screen out from card.stet, gauge.stet, menu.stet, chart.stet
-and briefing.stet.
+The rules are in src/water.stet, dam.stet, rapid.stet, river.stet, trip.stet and score.stet, which
+know nothing of the screen. src/view.stet lays the screen out from card.stet, gauge.stet, menu.stet,
+chart.stet and briefing.stet.
 
 src/player.tests plays the trips that the screen's tests read.
