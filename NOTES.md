@@ -1,7 +1,7 @@
 # Notes
 
 ## Open questions about the spec
-None.
+1. What time should a line show if the water will rise above its range before it drops below it? The ticket for `Clean to` names only the drop, but that would break rules 2 and 8. On river 1, after `s`, `d`, `u` and `w`, the right line (33-91) would read `Clean to 13:32`, though it swamps or flips the raft from 11:01 to 13:24. So there the time is the last minute before the waves, `Clean to 11:00`. Is that what you want, or should the card also say which hazard comes next?
 
 ## Rules that must always hold
 1. An action costs exactly the whole minutes that I was shown, and nothing else moves the clock.
@@ -27,10 +27,12 @@ None.
 - Below a line's range the raft scrapes, and below 70% of its low end it pins. Above the range it swamps, and above 120% of its high end it flips.
 - The class is I, plus one for each line that would scrape or swamp and two for each that would pin or flip, up to V.
 - A rapid is scouted once. Its report then follows the flow for as long as the raft stays there, waiting or calling. Scouting and waiting needn't lead to a clean line.
+- Above a scouted rapid, a line that's clean now reads `Clean to 10:46`. That's the last minute before the flow there next leaves the line's range, whose ends are both clean, and it may be the present minute. A later clean spell doesn't count. No other line has a time, and nor does the card after a run.
+- Where a later day leaves no room for `Clean to`, the line reads `OK to 00:16+1d`, and from +10d just `to 00:16+10d`.
 - The raft can wait only above a rapid. There's no nightfall and no limit on waiting, and a time on a later day reads like 02:00+1d. The timetable has room for up to +999d.
 - A clean run scores its flow plus 10 for each class, a pin or a flip loses 50, and anything else scores 0. The finishing time doesn't count.
 - Recovering takes 15 minutes after a scrape or a swamping, 35 after a flip and 45 after a pin.
-- Forecasts count the releases that have been ordered so far. After a call the timetable has a column for each, and gives a crest as the whole flow in its first minute.
+- Forecasts, including a line's `Clean to`, count the releases that have been ordered so far. After a call the timetable has a column for each, and gives a crest as the whole flow in its first minute.
 - The trend is the whole river's, so a surge is "falling" while the first release drains from under the second's crest. Between the releases it's "more to come", and "left behind" only once the last has gone.
 - A full bar is the highest flow that the ordered releases will make anywhere, so a call that makes a surge can redraw the same water lower. A surge's bar is always taller than the crest's at that place.
 - In the side view, the water over a rapid's mark or the raft's is the flow at that very place.
