@@ -133,6 +133,51 @@ pub proof fn a_scouted_range_holds(earlier: Trip, later: Trip, side: Side) {
   }
 }
 
+// The last minute at which a run can start, before a scouted line that's clean now stops being so.
+// Mostly that's when the water drops below its range, but a rise or a surge can top it first.
+pub fn Trip.clean_to(self, side: Side) -> Minute? {
+  spec range = @river.rapids[@stop].lines[Int(side)]
+
+  // Only a scouted line that's clean now has a time. So does every such line that needs a release,
+  // as all of a river's do.
+  spec is_known_clean = @stage is :scouted and @suits(range, @minute)
+  claim if result is not none { is_known_clean }
+  claim if is_known_clean and range.low > 10 { result is not none }
+
+  // The flow is in the line's range from now until then, and out of it a minute later.
+  claim if result is some(last) {
+    last >= @minute
+      and not @suits(range, last + 1)
+      and every minute in @minute..=last { @suits(range, minute) }
+  }
+
+  report = try @report(side)
+  if report.outcome != :clean { return none }
+
+  dam = @dam()
+  for minute in @minute..dam.last_opens() + @pulse().gone {
+    if report.line.outcome(dam.flow_at(@place(), minute + 1)) != :clean { return minute }
+  }
+
+  none
+}
+
+// Whether the releases that have been ordered put the flow here in a line's range at this minute.
+spec fn Trip.suits(self, line: Line, minute: Int) -> Bool {
+  Minute.of(minute) is some(then) and line.low <= @dam().flow_at(@place(), then) <= line.high
+}
+
+// A guide who holds back, but no later than the time that they were shown, meets neither rocks nor
+// waves on that line, unless they order more water meanwhile.
+pub proof fn holding_back_is_safe(earlier: Trip, later: Trip, side: Side) {
+  require earlier.river == later.river and earlier.stop == later.stop
+  require earlier.called == later.called and later.is_above_rapid()
+
+  claim if earlier.clean_to(side) is some(shown) and earlier.minute <= later.minute <= shown {
+    later.rapid().line(side).outcome(later.flow()) == :clean
+  }
+}
+
 pub table recovery_minutes(outcome: Outcome) -> Int {
   :clean               => 0
   :scraped or :swamped => 15

@@ -1,4 +1,4 @@
-import ./samples { sample_trip }
+import ./samples { sample_river, sample_trip }
 
 test "running before the water comes pins the raft, which has to be freed" {
   var trip = sample_trip([:run(:middle)])
@@ -31,6 +31,32 @@ test "a scout's report follows the water, and is forgotten at the next rapid" {
   expect sample_trip([:scout, :wait]).report(:middle)?.outcome == :swamped
   expect sample_trip([:scout, :wait]).report(:right)?.outcome == :clean
   expect sample_trip([:scout, :run(:middle), :paddle_on]).report(:left) is none
+}
+
+test "only a scouted line that's clean now has a time" {
+  crest = [Action.wait, :wait, :wait, :wait, :wait]
+  expect sample_trip(crest).clean_to(:right) is none
+  expect sample_trip(crest + [:scout]).clean_to(:right) is not none
+  expect sample_trip([:scout, :wait, :run(:right)]).clean_to(:right) is none
+  expect sample_trip([:scout, :wait, :carry]).clean_to(:right) is none
+
+  // One has waves, and the other rocks, though both will be clean later.
+  expect sample_trip([:scout]).clean_to(each(:left, :right)) is none
+}
+
+test "a line is clean to the last minute that has its low end" {
+  // The flow is 94 at minute 164, and 87 at 165.
+  (low, last) = each((95, 163), (94, 164), (88, 164), (87, 165))
+  var today = sample_river()
+  today.rapids[0].lines[2].low = low
+  var trip = Trip.new(today)
+  for action in [Action.scout, :wait] { trip.act(action) }
+  expect trip.clean_to(:right) == last
+}
+
+test "a line that the rise will swamp is clean only until then" {
+  // The flow is 82 at minute 20, the line's high end of 100 at 22, and 109 at 23.
+  expect sample_trip([:scout]).clean_to(:middle) == 22
 }
 
 test "a rapid is scouted only once" { expect sample_trip([:scout, :scout]) fails NotOnOffer { .. } }
