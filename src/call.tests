@@ -81,14 +81,14 @@ test "a surge flips the line that was clean at the crest, as the report says" {
 
   scouted = words_after(edit player, "s")
   expect scouted.contains("needs 79-143 needs 55-113 needs 29-82")
-  expect scouted.contains("Clean Clean Waves: flip")
+  expect scouted.contains("Clean to 13:25 Clean to 13:14 Waves: flip")
   expect scouted.contains("water arrives 17 min until 13:04, with 86 m³/s")
 
   surge = words_after(edit player, "uwwww")
   trip = player.app.trip
   expect surge.contains("13:24 Score") and surge.contains("138 m³/s, rising")
   expect trip.river.release.flow_at(trip.place(), trip.minute) == 54
-  expect surge.contains("Class V,") and surge.contains("Clean Waves: flip Waves: flip")
+  expect surge.contains("Class V,") and surge.contains("Clean to 13:25 Waves: flip Waves: flip")
 
   run = words_after(edit player, "m")
   expect run.contains("Flipped!") and run.contains("Score -300")

@@ -5,6 +5,7 @@ import ./look
 import ./rapid { Class, Outcome, Rapid, Severity, Side, Tip }
 import ./score
 import ./trip { Report, Run, Trip }
+import ./water { Minute }
 
 const lane_width = 16
 
@@ -26,7 +27,11 @@ fn show_ahead(trip: Trip) {
   hint("Rocks", rock_hint(seen.rocks))
   hint("Waves", wave_hint(seen.waves))
   hint("Book", tip_text(trip.rapid().tip))
-  ui.canvas((edit frame) => for side in Side.all { draw_lane(edit frame, side, trip.report(side)) })
+  ui.canvas((edit frame) => {
+    for side in Side.all {
+      draw_lane(edit frame, side, trip.report(side), trip.clean_to(side))
+    }
+  })
 }
 
 // The lines are drawn as they were when the raft went down.
@@ -118,6 +123,16 @@ table hazard(outcome: Outcome) -> Str {
   :flipped => "Waves: flip"
 }
 
+// On a later day the words give way to the time, so as to leave a margin on each side of the lane.
+fn clean_to_text(last: Minute) -> Text {
+  time = look.clock(last)
+  for text in ["Clean to {time}", "OK to {time}"] {
+    if text.size <= lane_width - 2 { return text }
+  }
+
+  "to {time}"
+}
+
 table picture(outcome: Outcome?) -> [Str; 5] {
   none           => [`~ ~~ ~  ~~ ~ ~`, `░░░░░░░░░░░░░░`, `░░░░░ ?? ░░░░░`, `░░░░░░░░░░░░░░`, `~ ~  ~~ ~  ~ ~`]
   some(:clean)   => [`~  ~  /\  ~  ~`, ` ~   /  \   ~ `, `~   /    \   ~`, `   /      \   `, `~ /        \ ~`]
@@ -135,7 +150,7 @@ table picture_style(char: Char) -> Style {
 }
 
 // A lane that has no report is hidden in mist.
-fn draw_lane(edit frame: Frame, side: Side, report: Report?) {
+fn draw_lane(edit frame: Frame, side: Side, report: Report?, clean_to: Minute? = none) {
   for row, line in picture(report?.outcome) {
     for column, char in line.char_list() {
       frame.put(Int(side) * lane_width + 1 + column, row, "{char}", picture_style(char))
@@ -144,7 +159,8 @@ fn draw_lane(edit frame: Frame, side: Side, report: Report?) {
 
   put_centered(edit frame, side, 5, side.name, look.key)
   known = report else return put_centered(edit frame, side, 6, "not scouted", look.muted)
-  put_centered(edit frame, side, 6, hazard(known.outcome), look.outcome_style(known.outcome))
+  status = if clean_to is some(last) { clean_to_text(last) } else { hazard(known.outcome) }
+  put_centered(edit frame, side, 6, status, look.outcome_style(known.outcome))
   put_centered(edit frame, side, 7, "needs {known.line.low}-{known.line.high}", look.plain)
 }
 

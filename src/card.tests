@@ -1,6 +1,6 @@
 // Reads the card on every screen of whole trips. The wording is spelled out again here, so that a
 // slip in one of the card's tables shows.
-import ./player { Sight, on_the_way, trip_count }
+import ./player { Sight, on_the_way, trip_count, whole_flow }
 
 fn card_row(sight: Sight, row: Int) -> Text { "{sight.cells(6 + row, 2, 48).trim()}" }
 
@@ -20,7 +20,23 @@ fn wording(outcome: Outcome) -> Wording {
   Wording.from_name(outcome.name) else panic("every outcome has its wording")
 }
 
-// Each lane has its own line's range, and the hazard that this flow gives it.
+// A plain model: the last minute before the water drops below the line's low end, unless it goes
+// over the high end sooner.
+fn last_clean_minute(trip: Trip, side: Side) -> Int {
+  line = trip.rapid().line(side)
+  coming = List.filled_by(1200, after => whole_flow(trip, trip.place(), trip.minute + 1 + after))
+  drop = coming.find_where(flow => flow < line.low) else panic("the water always drops")
+  trip.minute + (coming[..drop].find_where(flow => flow > line.high) else drop)
+}
+
+fn clean_wording(last: Minute) -> Text {
+  days = (8 * 60 + last) / (24 * 60)
+  words = if days == 0 { "Clean to" } else if days < 10 { "OK to" } else { "to" }
+  "{words} {look.clock(last)}"
+}
+
+// Each lane has its own line's range, and the hazard that this flow gives it. Above the rapid, a
+// clean one has its time.
 fn expect_lanes(sight: Sight, flow: Int) {
   for side in Side.all {
     line = sight.trip.rapid().line(side)
@@ -28,7 +44,13 @@ fn expect_lanes(sight: Sight, flow: Int) {
     picture = List.filled_by(5, row => lane_row(sight, side, row)).join("\n")
     expect Wording.all.filter(kind => picture.contains(kind.drawn_with)) == [expected]
     expect lane_row(sight, side, 5) == side.name
-    expect lane_row(sight, side, 6) == expected.hazard
+    expect lane_row(sight, side, 6)
+      == if expected == :clean and sight.trip.is_above_rapid() {
+        clean_wording(last_clean_minute(sight.trip, side))
+      } else {
+        expected.hazard
+      }
+
     expect lane_row(sight, side, 7) == "needs {line.low}-{line.high}"
   }
 }

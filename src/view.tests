@@ -147,7 +147,7 @@ test "a scouted card gives each line's hazard and range" {
   expect screen.contains("Class IV, hard")
     and screen.contains("Some lurk")
     and screen.contains("A roar")
-  expect screen.contains("Waves: flip        Clean       Rocks: scrape")
+  expect screen.contains("Waves: flip    Clean to 08:22  Rocks: scrape")
   expect screen.contains("needs 20-60     needs 50-100    needs 90-140")
 }
 
@@ -180,16 +180,18 @@ test "the card says how the rapid was crossed" {
   expect screen_after("c").contains("Carried. 0 points")
 }
 
-// The text under one line of the card, in the row that holds its hazard.
+// The words under one line of the card, in the row that holds its hazard, without any time.
 fn hazard_shown(screen: Str, lane: Int) -> Text {
   lines = screen.lines()
   ranges = lines.find_where(line => line.contains("needs")) else panic("the card isn't scouted")
   cells = lines[ranges - 1].char_list()[2 + 16 * lane..][..16]
-  "{cells.map(char => "{char}").join("").trim()}"
+  text = cells.map(char => "{char}").join("")
+  text.words().filter(word => not word[0].is_digit()).join(" ")
 }
 
 table result_promised(hazard: Str) -> Str {
-  "Clean"         => "Clean!"
+  "Clean to"      => "Clean!"
+  "OK to"         => "Clean!"
   "Rocks: scrape" => "Scraped!"
   "Rocks: pin"    => "Pinned!"
   "Waves: swamp"  => "Swamped!"
