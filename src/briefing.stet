@@ -19,13 +19,18 @@ pub fn show(today: River) {
         "the left, middle or right line. Each needs a range of flows: with less you hit rocks, and with more, waves. "
           + "The card hints at the worst of both. Class I has no trouble, and each class above it adds some.",
       )
-      topic("Scout", "to see what every line needs. It's slow, but never wrong.")
+      topic(
+        "Scout",
+        "to see what every line needs. It's slow, but never wrong. \"Clean to\" "
+          + "is the last minute to start a run before the flow leaves that range.",
+      )
       topic("Carry", "around the rapid, safely and for no points.")
       topic("Wait", "for the water to rise or fall, or with u until a release arrives.")
       topic(
         "Call",
         "the dam with d, once a trip, for a second release like the first. It takes {call_minutes} minutes and costs {score.call_price} points. "
-          + "Beware the surge: where it catches the first one's tail their water adds up, and can flip you on a line that's clean at the crest.",
+          + "Beware the surge: where it catches the first one's tail their water adds up, and can flip you on a line that's clean at the crest. "
+          + "A call can move a \"Clean to\" time.",
       )
     })
 

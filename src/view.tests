@@ -316,6 +316,10 @@ test "the briefing gives this river's numbers, and the points and minutes in NOT
   words = player.press("").words().list().join(" ")
   expect words.contains("At 08:00 the dam lets out 105 m³/s for 150 minutes")
   expect words.contains("You have 12 rapids and 33.5 km to go.")
+  expect words.contains(
+    "\"Clean to\" is the last minute to start a run before the flow leaves that range."
+  )
+  expect words.contains("A call can move a \"Clean to\" time.")
   expect words.contains("or with u until a release arrives")
   expect words.contains("Call the dam with d, once a trip") and words.contains("Beware the surge")
   expect words.contains("It takes 10 minutes and costs 250 points.")
@@ -328,6 +332,7 @@ test "the game opens on a briefing that fits the screen, and takes no moves" (nu
   var player = Player.new(App.new(number))
   screen = player.press("wsc")
   expect screen.contains("the dam lets out") and not screen.contains("…")
+  expect screen.contains("takes 35 or 45 minutes.") and screen.contains("Space to the river")
   expect player.press(" ").contains("rapid 1 of 12") and player.app.trip.minute == 0
 }
 
