@@ -15,7 +15,7 @@ It needs a UTF-8 terminal of at least 80 by 24, and opens on a page that says ho
 | Key | What it does |
 |-|-|
 | `l` `m` `r`, or ← ↑ → | Run the left, middle or right line |
-| `s` | Scout: see each line's hazard, and the flows that it needs |
+| `s` | Scout: see each line's hazard, the flows that it needs and how long it stays clean |
 | `c` | Carry around the rapid |
 | `w` | Wait five minutes |
 | `u` | Wait until the next release arrives here |
@@ -24,6 +24,11 @@ It needs a UTF-8 terminal of at least 80 by 24, and opens on a page that says ho
 | `a`, `n` | At the take-out: this river again, or a new one |
 | `?` | On the river: how to play |
 | `q` | Quit |
+
+Once you've scouted, a line that's clean now reads like `Clean to 10:46`. That's the last minute at
+which you can start a run before the water drops below what the line needs, or rises above it, if
+that comes first. It counts the releases that have been ordered so far, so a call can move it. On a
+later day the words are shorter, as in `OK to 00:16+1d`.
 
 ## What's proved
 The proofs are about the rules, and stop short of the screen. Each holds for every river and trip.
@@ -41,6 +46,10 @@ The proofs are about the rules, and stop short of the screen. Each holds for eve
   even in a surge. A run ends as the report says at that minute. A line is clean exactly when the
   flow is in its range, with rocks below that and waves above. It pins below 70% of the low end, and
   flips above 120% of the high end.
+- **How long a line stays clean.** A line has a time exactly when you're above its rapid, you've
+  scouted it and it's clean now. On the releases ordered so far, the flow is in its range in every
+  minute from now to that time, and out of it in the next. So unless you call meanwhile, a run that
+  starts by then is clean.
 - **Difficulty.** A run's outcome and class come from the flow at that rapid in the minute that the
   run starts. The class counts the three lines' mishaps as NOTES.md says, and the hints are given
   the worst rocks and the worst waves among them. A carry never ends in trouble.
@@ -64,10 +73,10 @@ The compiler also checks that making a river and taking an action use no clock, 
 input.
 
 ## What's only tested
-- Everything on the screen, including that the minutes, hints and scouting reports that you read
-  there are the ones that the rules use. The tests play sixty whole trips by their keys, twenty of
-  them with a call, and on every screen they compare the card, the gauge, the side view and the
-  title bar with the rules.
+- Everything on the screen, including that the minutes, hints, scouting reports and `Clean to` times
+  that you read there are the ones that the rules use. The tests play sixty whole trips by their
+  keys, twenty of them with a call, and on every screen they compare the card, the gauge, the side
+  view and the title bar with the rules.
   They also do what each row of the menu offers, to see that its minutes and its water come true,
   and compare the chart with what was seen on the way. The side view's water at each rapid and the
   chart's plot are checked on generated rivers too.
