@@ -41,7 +41,8 @@ The proofs are about the rules, and stop short of the screen. Each holds for eve
   never before they've shut, and its water arrives in the minute that was quoted. It changes no
   water anywhere until its release arrives there, and from then on adds exactly that release's.
 - **Waiting for water** is on offer above a rapid whenever a release has yet to arrive there, and
-  ends in the minute that the next one does. Like the call, it leaves the raft and its report alone.
+  ends in the minute that the next one does. Neither this nor the call moves the raft, or loses what
+  you've scouted.
 - **Scouting.** The report gives each line's true range, which holds however long you then wait,
   even in a surge. A run ends as the report says at that minute. A line is clean exactly when the
   flow is in its range, with rocks below that and waves above. It pins below 70% of the low end, and
@@ -51,23 +52,28 @@ The proofs are about the rules, and stop short of the screen. Each holds for eve
   minute from now to that time, and out of it in the next. So unless you call meanwhile, a run that
   starts by then is clean.
 - **Difficulty.** A run's outcome and class come from the flow at that rapid in the minute that the
-  run starts. The class counts the three lines' mishaps as NOTES.md says, and the hints are given
-  the worst rocks and the worst waves among them. A carry never ends in trouble.
+  run starts. The class counts the three lines' mishaps as NOTES.md says, and the hints go by the
+  worst rocks and the worst waves on any line. A carry never ends in trouble.
 - **The water.** A release's front takes 12 minutes a kilometer and its tail 16. Before and after
-  that it brings nothing, and in between it rises once and falls once. A kilometer or more
-  downstream, it arrives later, ends later, lasts longer and crests no higher. The crest is as high
-  as it takes for the pulse to hold the water that left the dam, rounded down. The whole flow is the
-  base flow, once, plus what each release brings. The trend is "left behind" exactly when the last
-  release has gone, and then no more water comes unless you call.
+  that it brings nothing, and in between it rises once and falls once (but see the gap below). A
+  kilometer or more downstream, it arrives later, ends later, lasts longer and crests no higher.
+  Spreading lowers the crest just enough to keep the same amount of water, apart from rounding. The
+  whole flow is the base flow, once, plus what each release brings. The trend is "left behind"
+  exactly when the last release has gone, and then no more water comes unless you call.
 - **The past.** No action changes the river, an earlier result, the log of earlier moves or the
   water at an earlier minute. No rapid is skipped or crossed twice.
 - **The score** is the sum of the rapids' points, less 250 for a call. A clean run gains its flow
   plus 10 for each class, a pin or a flip loses 50, and anything else scores 0.
-- **Finishing.** Until the take-out there's always a move besides waiting, and only so many such
-  moves can be made. Taking an action can't panic, unless the clock passes 2^63 minutes.
+- **Finishing.** Until the take-out there's always a move besides waiting, and making such moves
+  always gets you there. Taking an action can't panic, unless the clock passes 2^63 minutes.
 - **Rivers.** Every number makes a river, without a panic, of twelve rapids in order. The
   guidebook's tips are true. No line is clean at the base flow, and every rapid has a line that's
-  clean at some minute. That isn't a promise that the raft can be there in that minute.
+  clean at some minute (but see the gap below). That isn't a promise that the raft can be there in
+  that minute.
+
+**The gap.** The two rules that point here are proved of a release's shape: its rise, crest and
+fall. The flow that you meet is proved to match that shape before the release, at its crest and
+after it. That it also matches while the water rises and falls is only tested.
 
 The compiler also checks that making a river and taking an action use no clock, randomness or other
 input.
