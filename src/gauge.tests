@@ -194,3 +194,58 @@ test "a surge stands taller than the crests on each side of it" {
   bars = List.filled_by(24, column => bar_height(sight, 54 + column, top: 7, rows: 5))
   expect bars.max() == bars[7] and bars[7] > bars[0] and bars[0] == bars[15]
 }
+
+// The rows between the forecast's hours and the gauge's border, with single spaces between words.
+fn timetable_rows(sight: Sight) -> List<Text> {
+  rows = List.filled_by(sight.border_row() - 6, row => gauge_row(sight, row))
+  hours = rows.find_where(row => row.starts_with("now ")) else panic("the forecast has its hours")
+  rows[hours + 1..].filter(row => not row.is_blank()).map(row => row.words().list().join(" "))
+}
+
+test "the timetable says when a surge is over" {
+  var player = on_river(1)
+  elbow = sight_after(edit player, "d" + "c ".repeat(4))
+  expect elbow.rows[0].contains("12:18") and elbow.rows[5].contains("Devil's Elbow")
+  expect timetable_rows(elbow) == [
+    "Arrives 10:24 13:04",
+    "Crests 10:46 13:26",
+    "m³/s 103 144",
+    "Down to 103 by 13:52",
+    "Drops 12:54 15:34",
+    "Gone 13:52 16:32",
+  ]
+  expect not player.style_of("Down to").dim
+
+  // The last of the first release is too little to count.
+  otter = sight_after(edit player, "c ".repeat(3))
+  expect otter.rows[0].contains("15:29") and otter.rows[5].contains("Otter Slide")
+  expect timetable_rows(otter).has("Down to 96 by 16:13")
+  expect timetable_rows(otter).any(row => row.starts_with("Gone 16:14 "))
+}
+
+test "with no surge here, the timetable gives no end for one" {
+  var player = on_river(1)
+  maytag = player.press("d")
+  expect maytag.contains("Maytag, rapid") and not maytag.contains("Down to")
+
+  gate = player.press("c ")
+  expect gate.contains("Iron Gate, rapid") and gate.contains("m³/s   111   111")
+  expect not gate.contains("Down to")
+
+  pinball = player.press("c ")
+  expect pinball.contains("Pinball, rapid") and pinball.contains("Down to 109 by 12:12")
+
+  var uncalled = on_river(1)
+  for _ in 0..12 { expect not uncalled.press("c ").contains("Down to") }
+}
+
+test "a surge can outlast the second crest, and its end dims once it's past" {
+  var player = on_river(40)
+  sight = sight_after(edit player, "d" + "c ".repeat(11))
+  expect sight.rows[0].contains("19:57") and sight.rows[5].contains("Corkscrew")
+  expect timetable_rows(sight).any(row => row.starts_with("Drops ") and row.ends_with(" 18:43"))
+  expect timetable_rows(sight).has("Down to 73 by 18:48") and player.style_of("Down to").dim
+
+  // That's 18:47 and 18:48.
+  expect [647, 648].map(minute => whole_flow(sight.trip, sight.trip.place(), minute)) == [74, 72]
+}
