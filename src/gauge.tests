@@ -1,5 +1,6 @@
 // Reads both views of the water on every screen of whole trips.
 import ./player { Player, Sight, on_river, on_the_way, openings, trip_count, whole_flow }
+import ./trip { Action }
 
 fn gauge_row(sight: Sight, row: Int) -> Text { "{sight.cells(6 + row, 54, 24).trim()}" }
 
@@ -248,4 +249,55 @@ test "a surge can outlast the second crest, and its end dims once it's past" {
 
   // That's 18:47 and 18:48.
   expect [647, 648].map(minute => whole_flow(sight.trip, sight.trip.place(), minute)) == [74, 72]
+}
+
+// The minute of a time on the screen, such as 13:52 or 02:00+1d.
+fn minute_of(time: Str) -> Int {
+  (clock, days) = time.trim_suffix("d").cut('+')
+  60 * (24 * number_of(days else "0") + number_of(clock[..2]) - 8) + number_of(clock[3..])
+}
+
+fn number_of(digits: Str) -> Int { digits.to_int() else panic("{digits} isn't a number") }
+
+// The words after a row's title, if the timetable has that row.
+fn timetable_cells(sight: Sight, title: Str) -> List<Text> {
+  row = timetable_rows(sight).first_where(row => row.starts_with(title)) else return []
+  row.trim_prefix(title).words().map(word => "{word}")
+}
+
+// This takes every time and flow from the screen, as a guide would, and then watches the river.
+fn expect_the_timetable_comes_true(sight: Sight) {
+  flows = List.filled_by(1500, minute => whole_flow(sight.trip, sight.trip.place(), minute))
+  crests = timetable_cells(sight, "Crests").map(time => minute_of(time))
+  heights = timetable_cells(sight, "m³/s").map(flow => number_of(flow))
+  drops = timetable_cells(sight, "Drops").map(time => minute_of(time))
+  expect flows[crests[0]..drops[0] + 1].all(flow => flow == heights[0])
+
+  // A crest's flow lasts until it drops, unless a row says that it's down to less by some time.
+  [level, "by", time] = timetable_cells(sight, "Down to").map(word => word[..]) else {
+    expect flows[crests[1]..drops[1] + 1].all(flow => flow == heights[1])
+    return
+  }
+
+  (lower, ends) = (number_of(level), minute_of(time))
+  expect lower == heights[0] and flows[crests[1]] == heights[1] and crests[1] < ends
+  expect flows[crests[1]..ends].all(flow => flow > lower)
+  expect flows[ends..].all(flow => flow <= lower)
+  expect flows[crests[1]..drops[1] + 1].all(flow => flow >= lower)
+}
+
+type Waits = Int where 0 <= it <= 50
+
+// The later the call, the farther down the river its surge begins, and the latest make none.
+test "on any river, and at each rapid, the water that the timetable promises comes" (
+  number: Int,
+  waits: Waits,
+) {
+  var player = on_river(number)
+  for _ in 0..waits { player.app.trip.act(:wait) }
+  player.app.trip.act(:call_dam)
+  while player.app.trip.stage is not :finished {
+    expect_the_timetable_comes_true(sight_after(edit player, ""))
+    for action in [Action.carry, :paddle_on] { player.app.trip.act(action) }
+  }
 }
