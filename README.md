@@ -30,6 +30,10 @@ which you can start a run before the water drops below what the line needs, or r
 that comes first. It counts the releases that have been ordered so far, so a call can move it. On a
 later day the words are shorter, as in `OK to 00:16+1d`.
 
+Where the second release crests in a surge, the timetable has a row like `Down to 103 by 13:52`.
+That's one release's crest at this place, and the first minute after the surge's peak at which the
+whole flow is no higher than that.
+
 ## What's proved
 The proofs are about the rules, and stop short of the screen. Each holds for every river and trip.
 
@@ -60,6 +64,8 @@ The proofs are about the rules, and stop short of the screen. Each holds for eve
   Spreading lowers the crest just enough to keep the same amount of water, apart from rounding. The
   whole flow is the base flow, once, plus what each release brings. The trend is "left behind"
   exactly when the last release has gone, and then no more water comes unless you call.
+- **A surge's end.** A place has one exactly when the second crest there is a surge. The whole flow
+  is above one release's crest from the second crest's first minute until that time, and never again.
 - **The past.** No action changes the river, an earlier result, the log of earlier moves or the
   water at an earlier minute. No rapid is skipped or crossed twice.
 - **The score** is the sum of the rapids' points, less 250 for a call. A clean run gains its flow
@@ -85,7 +91,8 @@ input.
   view and the title bar with the rules.
   They also do what each row of the menu offers, to see that its minutes and its water come true,
   and compare the chart with what was seen on the way. The side view's water at each rapid and the
-  chart's plot are checked on generated rivers too.
+  chart's plot are checked on generated rivers too, and so is the water that the timetable promises
+  after a call.
 - The other words for the trend, and finding the highest flow, which scales the bars and shades the
   chart.
 - Which key makes which move, and that other keys, the briefing, a resize and real time make none.

@@ -43,6 +43,54 @@ pub fn Dam.is_surge(self, place: Place, flow: Flow) -> Bool {
   flow > @release.pulse_at(place).crest
 }
 
+// If the last release crests here in a surge, the first minute after that with no surge.
+pub fn Dam.surge_ends(self, place: Place) -> Minute? {
+  spec pulse = @release.pulse_at(place)
+  claim if @reopens is some(opens) {
+    (result is not none) == (@flow_at(place, opens + pulse.crests) > pulse.crest)
+  } else {
+    result is none
+  }
+
+  // The river is above one release's crest from the peak until then, and never again.
+  claim if result is some(ends) and @reopens is some(opens) {
+    every minute: Minute {
+      if minute >= opens + pulse.crests {
+        (@flow_at(place, minute) > pulse.crest) == (minute < ends)
+      }
+    }
+  }
+
+  peak = @last_opens() + @release.pulse_at(place).crests
+  var minute = peak
+  while @is_surge(place, @flow_at(place, minute)) {
+    invariant minute >= peak and every past in peak..minute { @flow_at(place, past) > pulse.crest }
+
+    minute += 1
+  }
+
+  prove every later: Minute {
+    if later >= minute { @flow_at(place, later) <= @flow_at(place, minute) }
+  } by {
+    only_falls_after_the_last_crest(self, place, minute, later)
+  }
+
+  if minute > peak { minute } else { none }
+}
+
+// Once the last release has crested, the river never rises again.
+proof fn only_falls_after_the_last_crest(dam: Dam, place: Place, earlier: Minute, later: Minute) {
+  spec pulse = dam.release.pulse_at(place)
+  claim if dam.last_opens() + pulse.crests <= earlier <= later {
+    dam.flow_at(place, later) <= dam.flow_at(place, earlier)
+  }
+
+  if dam.last_opens() + pulse.crests <= earlier <= later {
+    water.rises_once_and_falls_once(pulse, earlier, later)
+    water.rises_once_and_falls_once(pulse, earlier - dam.last_opens(), later - dam.last_opens())
+  }
+}
+
 // What the whole river is doing at a place. It's `between` from the end of the first release until
 // the second arrives. If they overlap, that's just the minute in which the river turns.
 pub type Trend = ahead | rising | cresting | falling | between | behind

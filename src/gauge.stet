@@ -46,18 +46,21 @@ fn place_shown(trip: Trip, offset: Int, span: Int) -> Place {
 
 pub fn show_here(trip: Trip) {
   trend = trip.dam().trend(trip.place(), trip.minute)
+
+  // The bars give up a row to the timetable when it has a surge's end to show.
+  rows = if trip.dam().surge_ends(trip.place()) is none { forecast_rows } else { forecast_rows - 1 }
   ui.panel(
     "Water at km {look.kilometers(trip.place())}",
     width: :fill,
     padding: (1, 0),
     children: () => {
       ui.label("{trip.flow()} m³/s, {trend_text(trend)}", style: look.strong)
-      ui.canvas(height: :fixed(forecast_rows), (edit frame) => {
+      ui.canvas(height: :fixed(rows), (edit frame) => {
         full = full_bar(trip)
         for column in 0..frame.columns {
           minute = trip.minute + column * forecast_step
-          height = bar_eighths(trip, trip.place(), minute, forecast_rows, full)
-          draw_bar(edit frame, column, forecast_rows, height)
+          height = bar_eighths(trip, trip.place(), minute, rows, full)
+          draw_bar(edit frame, column, rows, height)
         }
       })
 
@@ -105,6 +108,10 @@ fn timetable_of_two(trip: Trip, opens: Minute) {
     pulse.crests,
     minute => "{trip.dam().flow_at(trip.place(), minute)}",
   )
+  if trip.dam().surge_ends(trip.place()) is some(ends) {
+    ui.label("Down to {pulse.crest} by {look.clock(ends)}", style: dim_if_past(ends, trip.minute))
+  }
+
   row_of_two(trip, opens, "Drops", pulse.ebbs, minute => look.clock(minute))
   row_of_two(trip, opens, "Gone", pulse.gone, minute => look.clock(minute))
 }

@@ -4,6 +4,22 @@ import ./trip { Action }
 
 fn gauge_row(sight: Sight, row: Int) -> Text { "{sight.cells(6 + row, 54, 24).trim()}" }
 
+// The rows between the forecast's hours and the gauge's border, with single spaces between words.
+fn timetable_rows(sight: Sight) -> List<Text> {
+  rows = List.filled_by(sight.border_row() - 6, row => gauge_row(sight, row))
+  hours = rows.find_where(row => row.starts_with("now ")) else panic("the forecast has its hours")
+  rows[hours + 1..].filter(row => not row.is_blank()).map(row => row.words().list().join(" "))
+}
+
+// A plain model of a surge's end, if the second crest is a surge at the raft's place.
+fn surge_end(trip: Trip) -> Int? {
+  [_, opens] = openings(trip) else return none
+  pulse = trip.pulse()
+  flows = List.filled_by(900, age => whole_flow(trip, trip.place(), opens + pulse.crests + age))
+  if flows[0] <= pulse.crest { return none }
+  opens + pulse.crests + (try flows.find_where(flow => flow <= pulse.crest))
+}
+
 // A bar's height in eighths of a cell. It has to stand on the bottom row, with no gaps.
 fn bar_height(sight: Sight, column: Int, top: Int, rows: Int) -> Int {
   var height = 0
@@ -81,13 +97,18 @@ test "the timetable is for the raft's place" {
         minute => "{look.clock(minute)} {look.clock(opens + minute)}"
       )
       second_crest = whole_flow(sight.trip, sight.trip.place(), opens + pulse.crests)
-      expect List.filled_by(5, row => gauge_row(sight, 7 + row).words().list().join(" ")) == [
+      var rows: List<Text> = [
         "Arrives {times[0]}",
         "Crests {times[1]}",
         "m³/s {pulse.crest} {second_crest}",
         "Drops {times[2]}",
         "Gone {times[3]}",
       ]
+      if surge_end(sight.trip) is some(ends) {
+        rows.insert(3, "Down to {pulse.crest} by {look.clock(ends)}")
+      }
+
+      expect timetable_rows(sight) == rows
       continue
     }
 
@@ -101,14 +122,16 @@ test "the timetable is for the raft's place" {
 
 test "the gauge's bars begin now, and each is the water here at the time under it" {
   for (sight, full) in with_scale(each(0..trip_count)) {
+    rows = if surge_end(sight.trip) is none { 5 } else { 4 }
+
     // The hours are six columns apart, so a column is ten minutes.
-    expect sight.cells(12, 54, 24) == "now   +1h   +2h   +3h   "
+    expect sight.cells(7 + rows, 54, 24) == "now   +1h   +2h   +3h   "
     for column in 0..24 {
-      expect bar_height(sight, 54 + column, top: 7, rows: 5) == height_for(
+      expect bar_height(sight, 54 + column, top: 7, rows: rows) == height_for(
         sight.trip,
         sight.trip.place(),
         sight.trip.minute + 10 * column,
-        rows: 5,
+        rows: rows,
         full: full,
       )
     }
@@ -189,18 +212,11 @@ test "a surge stands taller than the crests on each side of it" {
   var player = called_at_once(4)
   sight = sight_after(edit player, "")
   expect gauge_row(sight, 0) == "103 m³/s, at the crest"
-    and gauge_row(sight, 9) == "m³/s   103   144"
+    and gauge_row(sight, 8) == "m³/s   103   144"
 
   // It's 12:18, so the eighth bar is 13:28, and the sixteenth is on the second crest alone.
-  bars = List.filled_by(24, column => bar_height(sight, 54 + column, top: 7, rows: 5))
+  bars = List.filled_by(24, column => bar_height(sight, 54 + column, top: 7, rows: 4))
   expect bars.max() == bars[7] and bars[7] > bars[0] and bars[0] == bars[15]
-}
-
-// The rows between the forecast's hours and the gauge's border, with single spaces between words.
-fn timetable_rows(sight: Sight) -> List<Text> {
-  rows = List.filled_by(sight.border_row() - 6, row => gauge_row(sight, row))
-  hours = rows.find_where(row => row.starts_with("now ")) else panic("the forecast has its hours")
-  rows[hours + 1..].filter(row => not row.is_blank()).map(row => row.words().list().join(" "))
 }
 
 test "the timetable says when a surge is over" {
@@ -249,6 +265,13 @@ test "a surge can outlast the second crest, and its end dims once it's past" {
 
   // That's 18:47 and 18:48.
   expect [647, 648].map(minute => whole_flow(sight.trip, sight.trip.place(), minute)) == [74, 72]
+}
+
+test "a surge's end isn't past until the minute after it" {
+  (keys, now, is_past) = each(("s" + "w".repeat(13), "13:52", false), ("uswwww", "13:53", true))
+  var player = called_at_once(4)
+  expect player.press(keys).contains("{now}   Score")
+  expect player.style_of("Down to 103 by 13:52").dim == is_past
 }
 
 // The minute of a time on the screen, such as 13:52 or 02:00+1d.
