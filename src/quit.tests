@@ -1,5 +1,6 @@
 // Quitting, and being asked first.
-import ./player { Player, on_river }
+import ./app { App }
+import ./player { Player, on_river, on_the_way }
 
 const question = "Quit this trip? y quits, any other key goes on"
 
@@ -35,4 +36,48 @@ test "q quits at once before the first move, and at the take-out" {
 
   _ = player.press("q")
   expect player.session.has_quit()
+}
+
+// What a terminal sends for each key but Ctrl-C, which is meant to quit from anywhere.
+fn keyboard() -> List<Text> {
+  var keys: List<Text> = ["é", "\x1by", "\x1bq", "\x1bOP", "\x1b[Z", "\x1b[1;5A"]
+  for code in u8(0)..128 {
+    if code != 3 { keys.push("{Char(code)}") }
+  }
+
+  keys + ["A", "B", "C", "D", "F", "H", "2~", "3~", "5~", "6~"].map(ending => "\x1b[{ending}")
+}
+
+// Each screen from the first move to the take-out, and the briefing as ? brings it back there.
+fn mid_trip(number: Int) -> List<App> {
+  sights = on_the_way(number).filter(sight => not sight.trip.log.is_empty())
+  sights.flat_map(sight => [false, true].map(is_briefing => App { trip: sight.trip, is_briefing }))
+}
+
+test "no one key loses a trip that's under way" {
+  set_time_limit(120s)
+  for app in mid_trip(each(15, 43)) {
+    for key in keyboard() {
+      var player = Player.new(app)
+      _ = player.press(key)
+      expect not player.session.has_quit() and player.app.trip.log.starts_with(app.trip.log)
+    }
+  }
+}
+
+test "after q, y quits, and any other key only puts everything back as it was" {
+  set_time_limit(120s)
+  for app in mid_trip(each(15, 43)) {
+    var player = Player.new(app)
+    before = player.press("")
+    asked = player.press("q")
+    expect asked.contains(question) and asked.lines()[0] == before.lines()[0]
+    for key in keyboard().filter(key => key != "y") {
+      expect player.press(key) == before and player.app == app
+      expect player.press("q") == asked and not player.session.has_quit()
+    }
+
+    _ = player.press("y")
+    expect player.session.has_quit()
+  }
 }
