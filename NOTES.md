@@ -14,6 +14,7 @@
 8. The screen never misleads me: its hints are true, and the water that it foretells comes.
 9. A call changes no water anywhere until its release arrives there, and from then on adds exactly that release's water.
 10. Calling and waiting for water cost exactly the minutes and points shown, and the water comes when I was told.
+11. Being asked whether to quit, and going on, changes nothing in my trip.
 
 ## Other rules that a player would notice
 - The gates open at 08:00, with the raft already above the first rapid, 1 km down. The water takes 12 minutes to get there.
@@ -44,5 +45,6 @@
 - A terminal that's smaller than 80 by 24 takes no key but quit, so that no move is made with its cost cut off.
 - On the river, the hint for ? and q is in the title bar, where the game's name gives way to a very long river number.
 - At the take-out, the only keys are a, n and q, so ? doesn't bring the briefing back there.
-- Capital letters do nothing.
-- Nothing is saved, and q quits at once.
+- Capital letters do nothing, except that at the question whether to quit they go on, as any other key does. So `Y` doesn't quit, and Ctrl-Z there doesn't suspend the game.
+- That question takes the place of everything under the title bar. A paste or a resize doesn't answer it. While the terminal is too small, q quits at once, and y does nothing.
+- Nothing is saved, and n at the take-out doesn't ask first.

@@ -23,7 +23,8 @@ It needs a UTF-8 terminal of at least 80 by 24, and opens on a page that says ho
 | Space or Enter | Recover from a mishap, or paddle on |
 | `a`, `n` | At the take-out: this river again, or a new one |
 | `?` | On the river: how to play |
-| `q` | Quit |
+| `q` | Quit. From a trip's first move until its take-out it asks first: `y` quits, and any other key goes on |
+| Ctrl-C | Quit at once |
 
 Once you've scouted, a line that's clean now reads like `Clean to 10:46`. That's the last minute at
 which you can start a run before the water drops below what the line needs, or rises above it, if
@@ -96,6 +97,8 @@ input.
 - The other words for the trend, and finding the highest flow, which scales the bars and shades the
   chart.
 - Which key makes which move, and that other keys, the briefing, a resize and real time make none.
+- That no one key but Ctrl-C quits a trip that's under way, unless the terminal is too small, and
+  that being asked and going on changes nothing.
 - The same river and keys give the same trip, and river 1 stays the river that it is.
 - The flows at a place, added up minute by minute, come to the water that left the dam, apart from
   rounding.

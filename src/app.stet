@@ -2,7 +2,7 @@
 import ./river { River }
 import ./trip { Trip }
 
-pub data App { trip: Trip, is_briefing: Bool = false }
+pub data App { trip: Trip, is_briefing: Bool = false, is_asking_to_quit: Bool = false }
 
 pub fn App.new(river_number: Int) -> App {
   App { trip: Trip.new(River.new(river_number)), is_briefing: true }

@@ -1,6 +1,7 @@
 // Quitting, and being asked first.
 import ./app { App }
 import ./player { Player, on_river, on_the_way }
+import ./trip { Trip }
 
 const question = "Quit this trip? y quits, any other key goes on"
 
@@ -38,6 +39,30 @@ test "q quits at once before the first move, and at the take-out" {
   expect player.session.has_quit()
 }
 
+test "q quits at once from every screen that's too small, and y never does" {
+  var player = on_river(1)
+  _ = player.press(each("", "?", "m", "m?", "mq", "c ".repeat(12)))
+  player.session.resize(each((40, 10), (1, 1)))
+  _ = player.press("y")
+  expect not player.session.has_quit()
+
+  _ = player.press("q")
+  expect player.session.has_quit()
+}
+
+test "only a key answers the question, and only while it can be read" {
+  var player = on_river(1)
+  asked = player.press("mq")
+  player.session.send_event(:paste("y"))
+  player.session.advance(1h)
+  expect player.press("") == asked
+
+  player.session.resize((40, 10))
+  _ = player.press("wy")
+  player.session.resize((80, 24))
+  expect player.press("") == asked and not player.session.has_quit()
+}
+
 // What a terminal sends for each key but Ctrl-C, which is meant to quit from anywhere.
 fn keyboard() -> List<Text> {
   var keys: List<Text> = ["é", "\x1by", "\x1bq", "\x1bOP", "\x1b[Z", "\x1b[1;5A"]
@@ -48,10 +73,15 @@ fn keyboard() -> List<Text> {
   keys + ["A", "B", "C", "D", "F", "H", "2~", "3~", "5~", "6~"].map(ending => "\x1b[{ending}")
 }
 
-// Each screen from the first move to the take-out, and the briefing as ? brings it back there.
+// A screen of each stage that a trip meets after its first move, and the briefing as ? brings it
+// back there.
 fn mid_trip(number: Int) -> List<App> {
-  sights = on_the_way(number).filter(sight => not sight.trip.log.is_empty())
-  sights.flat_map(sight => [false, true].map(is_briefing => App { trip: sight.trip, is_briefing }))
+  var trips = List<Trip>()
+  for sight in on_the_way(number)[1..] {
+    if not trips.any(trip => trip.stage == sight.trip.stage) { trips.push(sight.trip) }
+  }
+
+  trips.flat_map(trip => [false, true].map(is_briefing => App { trip, is_briefing }))
 }
 
 test "no one key loses a trip that's under way" {

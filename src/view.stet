@@ -19,6 +19,7 @@ pub fn show(edit app: App) {
   ui.with_size((columns, rows) => {
     // No move is taken while its cost might be cut off.
     if columns < width or rows < height {
+      if ui.is_pressed(:char('q')) { ui.quit() }
       return ui.text("Make the terminal at least {width} by {height}, or press q to quit.")
     }
 
@@ -27,6 +28,8 @@ pub fn show(edit app: App) {
       padding: margins,
       () => ui.column(width: :fixed(width), height: :fixed(height), () => {
         title_bar(app)
+        if app.is_asking_to_quit { return ask_to_quit(edit app) }
+
         if app.is_briefing {
           at_the_briefing(edit app)
         } else if app.trip.stage is :finished {
@@ -34,12 +37,16 @@ pub fn show(edit app: App) {
         } else {
           on_the_river(edit app)
         }
+
+        if ui.is_pressed(:char('q')) {
+          if is_under_way(app.trip) { app.is_asking_to_quit = true } else { ui.quit() }
+        }
       }),
     )
   })
-
-  if ui.is_pressed(:char('q')) { ui.quit() }
 }
+
+fn is_under_way(trip: Trip) -> Bool { not trip.log.is_empty() and trip.stage is not :finished }
 
 const name = "Ride the Dam Release"
 const river_keys = "? help  q quit"
@@ -58,6 +65,23 @@ fn title_bar(app: App) {
     if is_on_river { ui.label(river_keys) }
     ui.spacer()
     ui.label(status)
+  })
+}
+
+// This stands in for the whole screen under the title bar, so no key can make a move meanwhile.
+fn ask_to_quit(edit app: App) {
+  ui.spacer()
+  ui.label("Quit this trip? y quits, any other key goes on", style: look.strong, align: :center)
+  ui.spacer()
+  ui.intercept_keys(event => {
+    match event {
+      :key(:char('c'), :ctrl) => return false  // It interrupts the program, as it does anywhere.
+      :key(:char('y'), :plain) => ui.quit()
+      :key(..) => app.is_asking_to_quit = false
+      else => return false
+    }
+
+    true
   })
 }
 

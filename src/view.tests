@@ -90,17 +90,6 @@ test "a terminal that's too small takes no moves until it's larger" {
   expect player.press("w").contains("08:05   Score 0")
 }
 
-test "q quits from every screen, even one that's too small" {
-  var player = on_sample_river()
-  _ = player.press(each("", "?", "m", "c c "))
-  player.session.resize(each((80, 24), (40, 10)))
-  _ = player.press("")
-  expect not player.session.has_quit()
-
-  _ = player.press("q")
-  expect player.session.has_quit()
-}
-
 test "every screen fits, under a title bar with the river, the time and the score" {
   number = each(0..trip_count)
   for sight in whole_trip(number) {
