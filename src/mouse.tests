@@ -39,3 +39,41 @@ test "the wheel and a click don't run a rapid, and the up arrow does" with scena
     expect screen_of(game).contains("08:03   Score -50") and screen_of(game).contains("Pinned!")
   })
 }
+
+fn mouse_actions() -> List<MouseAction> {
+  var actions: List<MouseAction> = [:scroll_up, :scroll_down, :scroll_left, :scroll_right, :move]
+  for button in [tui.Button.left, :middle, :right] {
+    actions.extend([MouseAction.press(button), :drag(button), :release(button)])
+  }
+
+  actions
+}
+
+test "nothing that the mouse does changes any screen, wherever it points" with scenarios {
+  // The briefing, each stage of a rapid, the briefing again, the question and the take-out.
+  keys = each("", " ", " s", " m", " c", " w?", " wq", " " + "c ".repeat(12))
+  scenarios.run(main.main, autostart: false, () => {
+    game = on_river_one(keys)
+    pane = terminal_of(game)
+    for act in mouse_actions() {
+      // These are the title bar's keys, a lane of the card, the gauge and each end of the menu.
+      for (column, row) in [(31, 0), (26, 12), (60, 9), (1, 19), (75, 23)] {
+        game.type_bytes(mouse_bytes(pane, act, column, row))
+      }
+
+      expect screen_of(game) == pane.frame(0).text() and game.exit_code() is none
+    }
+  })
+}
+
+test "however the game ends, the mouse then works as it did before" with scenarios {
+  keys = each<Str?>("q", "wqy", "\x03", none)
+  scenarios.run(main.main, autostart: false, () => {
+    game = on_river_one(" ")
+    if keys is some(typed) { game.type_text(typed) } else { game.signal(:term) }
+    expect game.wait_for_exit(10s) is not none
+
+    (before, after) = (Pane.new(80, 24, 0), terminal_of(game))
+    for act in mouse_actions() { expect mouse_bytes(after, act) == mouse_bytes(before, act) }
+  })
+}
