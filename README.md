@@ -26,6 +26,8 @@ It needs a UTF-8 terminal of at least 80 by 24, and opens on a page that says ho
 | `q` | Quit. From a trip's first move until its take-out it asks first: `y` quits, and any other key goes on |
 | Ctrl-C | Quit at once |
 
+The mouse does nothing. While the game runs, most terminals select text only with Shift held.
+
 Once you've scouted, a line that's clean now reads like `Clean to 10:46`. That's the last minute at
 which you can start a run before the water drops below what the line needs, or rises above it, if
 that comes first. It counts the releases that have been ordered so far, so a call can move it. On a
@@ -97,6 +99,7 @@ input.
 - The other words for the trend, and finding the highest flow, which scales the bars and shades the
   chart.
 - Which key makes which move, and that other keys, the briefing, a resize and real time make none.
+- That the wheel and clicks do nothing on any screen, and that the mouse is left as it was.
 - That no one key but Ctrl-C quits a trip that's under way, unless the terminal is too small, and
   that being asked and going on changes nothing.
 - The same river and keys give the same trip, and river 1 stays the river that it is.

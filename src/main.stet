@@ -24,7 +24,9 @@ fn run_on_screen(edit app: App) -> ui.Ending {
   (ending, received) = terminal.full_screen(time_to_stop, screen => with ScreenIo = screen.io() {
     ui.run(
       edit app,
-      ui.Options { uses_mouse: false },
+      // Nothing listens to the mouse. But unless it's asked for, many terminals send arrow keys for
+      // the wheel.
+      ui.Options { uses_mouse: true },
       (edit draft, edit provider) => with ui.View = edit provider { view.show(edit draft) },
     )
   })
