@@ -324,3 +324,17 @@ test "on any river, and at each rapid, the water that the timetable promises com
     for action in [Action.carry, :paddle_on] { player.app.trip.act(action) }
   }
 }
+
+test "in the minute that either release arrives, the gauge says so" {
+  (keys, time, reading) = each(
+    ("", "08:00", "10 m³/s, not here yet"),
+    ("u", "08:12", "10 m³/s, arriving"),
+    ("uw", "08:17", "56 m³/s, rising"),
+    ("duu", "10:52", "39 m³/s, arriving"),
+    ("u{"w".repeat(34)}d", "11:12", "10 m³/s, more to come"),
+    ("u{"w".repeat(34)}du", "11:24", "10 m³/s, arriving"),
+  )
+  var player = on_river(1)
+  sight = sight_after(edit player, keys)
+  expect sight.rows[0].contains("{time}   Score") and gauge_row(sight, 0) == reading
+}
