@@ -96,6 +96,13 @@ proof fn only_falls_after_the_last_crest(dam: Dam, place: Place, earlier: Minute
 pub type Trend = ahead | rising | cresting | falling | between | behind
 
 pub fn Dam.trend(self, place: Place, minute: Minute) -> Trend {
+  // Water is said to be on its way only until the minute that the timetable gives for it.
+  spec arrives = @release.pulse_at(place).arrives
+  claim (result == :ahead) == (minute < arrives)
+  claim if result == :between {
+    @reopens is some(opens) and arrives < minute < opens + arrives
+  }
+
   // The raft is left behind only when all the water has gone for good.
   claim (result == :behind) == (minute >= @last_opens() + @release.pulse_at(place).gone)
   claim if result == :behind {
