@@ -35,7 +35,7 @@
 - Recovering takes 15 minutes after a scrape or a swamping, 35 after a flip and 45 after a pin.
 - Forecasts, including a line's `Clean to`, count the releases that have been ordered so far. After a call the timetable has a column for each, and gives a crest as the whole flow in its first minute.
 - Where the second crest is a surge, the row under the crests' flows reads like `Down to 103 by 13:52`, and the forecast's bars are drawn in four rows in place of five. The time can be later than the second release's `Drops`, and the flow then can be just under the one named.
-- The trend is the whole river's, so a surge is "falling" while the first release drains from under the second's crest. Between the releases it's "more to come", and "left behind" only once the last has gone.
+- The trend is the whole river's, so a surge is "falling" while the first release drains from under the second's crest. It's "arriving" in the minute that either release arrives. Between the end of the first and that minute it's "more to come", and "left behind" only once the last has gone.
 - A full bar is the highest flow that the ordered releases will make anywhere, so a call that makes a surge can redraw the same water lower. A surge's bar is always taller than the crest's at that place.
 - In the side view, the water over a rapid's mark or the raft's is the flow at that very place.
 - On the chart, the raft's marks cover the water. They're thick (━●━) where the raft had any of either release, and thin (─○─) where it had only the base flow. The round one goes by the minute that the run or carry started.

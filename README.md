@@ -65,7 +65,9 @@ The proofs are about the rules, and stop short of the screen. Each holds for eve
   that it brings nothing, and in between it rises once and falls once (but see the gap below). A
   kilometer or more downstream, it arrives later, ends later, lasts longer and crests no higher.
   Spreading lowers the crest just enough to keep the same amount of water, apart from rounding. The
-  whole flow is the base flow, once, plus what each release brings. The trend is "left behind"
+  whole flow is the base flow, once, plus what each release brings.
+- **The trend** is "not here yet" exactly until the first release arrives, and "arriving" exactly in
+  the minute that either does. It's "more to come" only between those two minutes. It's "left behind"
   exactly when the last release has gone, and then no more water comes unless you call.
 - **A surge's end.** A place has one exactly when the second crest there is a surge. The whole flow
   is above one release's crest from the second crest's first minute until that time, and never again.

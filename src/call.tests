@@ -41,7 +41,7 @@ test "an early call has to wait for the gates to shut" {
   expect words_after(edit player, "u").contains("water arrives 160 min until 10:52, with 39 m³/s")
 
   later = words_after(edit player, "u")
-  expect later.contains("10:52 Score -250") and later.contains("39 m³/s, more to come")
+  expect later.contains("10:52 Score -250") and later.contains("39 m³/s, arriving")
   expect_not_on_offer(edit player, "u")
 }
 

@@ -92,8 +92,8 @@ proof fn only_falls_after_the_last_crest(dam: Dam, place: Place, earlier: Minute
 }
 
 // What the whole river is doing at a place. It's `between` from the end of the first release until
-// the second arrives. If they overlap, that's just the minute in which the river turns.
-pub type Trend = ahead | rising | cresting | falling | between | behind
+// the second arrives, and `arriving` in the minute that either does, which brings no water yet.
+pub type Trend = ahead | arriving | rising | cresting | falling | between | behind
 
 pub fn Dam.trend(self, place: Place, minute: Minute) -> Trend {
   // Water is said to be on its way only until the minute that the timetable gives for it.
@@ -102,6 +102,8 @@ pub fn Dam.trend(self, place: Place, minute: Minute) -> Trend {
   claim if result == :between {
     @reopens is some(opens) and arrives < minute < opens + arrives
   }
+
+  claim (result == :arriving) == (minute == arrives or minute == @last_opens() + arrives)
 
   // The raft is left behind only when all the water has gone for good.
   claim (result == :behind) == (minute >= @last_opens() + @release.pulse_at(place).gone)
@@ -112,11 +114,14 @@ pub fn Dam.trend(self, place: Place, minute: Minute) -> Trend {
   }
 
   pulse = @release.pulse_at(place)
+  if minute == pulse.arrives or minute - @last_opens() == pulse.arrives { return :arriving }
+
   first = pulse.phase(minute)
   opens = @reopens else return trend_of(first)
   since = minute - opens
-  if since < pulse.arrives and first != :behind { return trend_of(first) }
-  if since <= pulse.arrives { return :between }
+  if since < pulse.arrives {
+    return if first == :behind { :between } else { trend_of(first) }
+  }
 
   // The second front is steeper than the first tail, so the river rises with it. Its crest is
   // level, so the river then falls for as long as that tail lasts.

@@ -36,12 +36,13 @@ test "a release at the end of time changes nothing before it" {
 
 test "the trend is the whole river's" {
   dam = Dam { release, reopens: 160 }
-  trends = [360, 400, 519, 520, 521, 560, 561, 640, 671, 800].map(minute => dam.trend(300, minute))
-  expect trends == [
+  minutes = [359, 360, 400, 519, 520, 521, 560, 561, 640, 671, 800]
+  expect minutes.map(minute => dam.trend(300, minute)) == [
     :ahead,
+    :arriving,
     :cresting,
     :falling,
-    :between,
+    :arriving,
     :rising,
     :cresting,
     :falling,
@@ -49,7 +50,8 @@ test "the trend is the whole river's" {
     :falling,
     :behind,
   ]
-  expect Dam { release, reopens: 500 }.trend(300, each(640, 860)) == :between
+  expect Dam { release, reopens: 500 }.trend(300, each(640, 859)) == :between
+  expect Dam { release, reopens: 500 }.trend(300, 860) == :arriving
 }
 
 test "the river does what its trend says, and is never above its highest" (
@@ -69,10 +71,11 @@ test "the river does what its trend says, and is never above its highest" (
     (before, now, next) = (flows[minute - 1], flows[minute], flows[minute + 1])
     expect match dam.trend(place, minute) {
       :ahead => flows[..minute + 1].max() == 10
+      :arriving if minute == pulse.arrives => flows[..minute + 1].max() == 10
       :rising => before <= now + slip and now <= next + slip
       :cresting => now >= next and (now == pulse.crest or now == dam.highest_at(place))
       :falling => before >= now >= next
-      :between => before >= now and flows[minute..].max() == dam.highest_at(place)
+      :between | :arriving => before >= now and flows[minute..].max() == dam.highest_at(place)
       :behind => flows[minute..].max() == 10
     }
   }

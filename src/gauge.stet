@@ -77,6 +77,7 @@ pub fn show_here(trip: Trip) {
 
 table trend_text(trend: Trend) -> Str {
   :ahead    => "not here yet"
+  :arriving => "arriving"
   :rising   => "rising"
   :cresting => "at the crest"
   :falling  => "falling"

@@ -67,13 +67,14 @@ fn height_for(trip: Trip, place: Place, minute: Minute, rows: Int, full: Int) ->
 // The words for the trend, from how many of each release's turns have come.
 fn trend_for(trip: Trip) -> Str {
   pulse = trip.pulse()
+  if openings(trip).has(trip.minute - pulse.arrives) { return "arriving" }
+
   turns = [pulse.arrives + 1, pulse.crests, pulse.ebbs + 1, pulse.gone]
   passed = openings(trip).map(opens => turns.count(minute => opens + minute <= trip.minute))
   words = ["not here yet", "rising", "at the crest", "falling", "left behind"]
   [_, opens] = openings(trip) else return words[passed[0]]
   match (passed[0], passed[1]) {
     (4, 0) => "more to come"
-    (_, 0) if trip.minute == opens + pulse.arrives => "more to come"
     (first, 0) => words[first]
     (3, 2) if trip.minute > opens + pulse.crests => "falling"
     (_, second) => words[second]
