@@ -72,23 +72,10 @@ pub fn Dam.surge_ends(self, place: Place) -> Minute? {
   prove every later: Minute {
     if later >= minute { @flow_at(place, later) <= @flow_at(place, minute) }
   } by {
-    only_falls_after_the_last_crest(self, place, minute, later)
+    rises_and_falls_with_each_release(self, place, minute, later)
   }
 
   if minute > peak { minute } else { none }
-}
-
-// Once the last release has crested, the river never rises again.
-proof fn only_falls_after_the_last_crest(dam: Dam, place: Place, earlier: Minute, later: Minute) {
-  spec pulse = dam.release.pulse_at(place)
-  claim if dam.last_opens() + pulse.crests <= earlier <= later {
-    dam.flow_at(place, later) <= dam.flow_at(place, earlier)
-  }
-
-  if dam.last_opens() + pulse.crests <= earlier <= later {
-    water.rises_once_and_falls_once(pulse, earlier, later)
-    water.rises_once_and_falls_once(pulse, earlier - dam.last_opens(), later - dam.last_opens())
-  }
 }
 
 // What the whole river is doing at a place. It's `between` from the end of the first release until
@@ -151,6 +138,37 @@ pub proof fn a_second_release_only_adds(dam: Dam, place: Place, minute: Minute) 
       dam.flow_at(place, minute) == alone
     } else {
       dam.flow_at(place, minute) - alone == dam.release.flow_at(place, minute - opens) - 10
+    }
+  }
+}
+
+// The whole flow never drops on its way up to a release's crest, and never comes back afterward,
+// except where the second release is rising while the first still falls.
+pub proof fn rises_and_falls_with_each_release(
+  dam: Dam,
+  place: Place,
+  earlier: Minute,
+  later: Minute,
+) {
+  spec pulse = dam.release.pulse_at(place)
+  spec opens = dam.last_opens()
+  spec before = dam.flow_at(place, earlier)
+  spec after = dam.flow_at(place, later)
+
+  // The first release, until a second one arrives.
+  claim if earlier <= later <= pulse.ebbs { before <= after }
+  claim if pulse.crests <= earlier <= later <= opens + pulse.arrives { before >= after }
+
+  // The second one's rise, once the first has gone.
+  claim if pulse.gone <= earlier <= later <= opens + pulse.ebbs { before <= after }
+
+  // Once the last release has crested, the river never rises again.
+  claim if opens + pulse.crests <= earlier <= later { before >= after }
+
+  if earlier <= later {
+    water.rises_once_and_falls_once(pulse, earlier, later)
+    if opens <= later {
+      water.rises_once_and_falls_once(pulse, max(earlier - opens, 0), later - opens)
     }
   }
 }

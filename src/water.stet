@@ -158,6 +158,9 @@ pub fn Release.flow_at(self, place: Place, minute: Minute) -> Flow {
   spec pulse = @pulse_at(place)
   claim if pulse.crests <= minute <= pulse.ebbs { result == pulse.crest and result > 10 }
 
+  // While the water rises and falls too, no minute departs from the pulse's shape.
+  claim result == pulse.flow(minute)
+
   @pulse_at(place).flow(minute)
 }
 
