@@ -62,10 +62,10 @@ The proofs are about the rules, and stop short of the screen. Each holds for eve
   run starts. The class counts the three lines' mishaps as NOTES.md says, and the hints go by the
   worst rocks and the worst waves on any line. A carry never ends in trouble.
 - **The water.** A release's front takes 12 minutes a kilometer and its tail 16. Before and after
-  that it brings nothing, and in between it rises once and falls once (but see the gap below). A
+  that it brings nothing, and in between it rises once and falls once, at a steady rate. A
   kilometer or more downstream, it arrives later, ends later, lasts longer and crests no higher.
   Spreading lowers the crest just enough to keep the same amount of water, apart from rounding. The
-  whole flow is the base flow, once, plus what each release brings.
+  whole flow that you meet is, in every minute, the base flow, once, plus what each release brings.
 - **The trend** is "not here yet" exactly until the first release arrives, and "arriving" exactly in
   the minute that either does. It's "more to come" only between those two minutes. It's "left behind"
   exactly when the last release has gone, and then no more water comes unless you call.
@@ -79,12 +79,8 @@ The proofs are about the rules, and stop short of the screen. Each holds for eve
   always gets you there. Taking an action can't panic, unless the clock passes 2^63 minutes.
 - **Rivers.** Every number makes a river, without a panic, of twelve rapids in order. The
   guidebook's tips are true. No line is clean at the base flow, and every rapid has a line that's
-  clean at some minute (but see the gap below). That isn't a promise that the raft can be there in
+  clean at some minute, whether or not you call. That isn't a promise that the raft can be there in
   that minute.
-
-**The gap.** The two rules that point here are proved of a release's shape: its rise, crest and
-fall. The flow that you meet is proved to match that shape before the release, at its crest and
-after it. That it also matches while the water rises and falls is only tested.
 
 The compiler also checks that making a river and taking an action use no clock, randomness or other
 input.

@@ -1,5 +1,6 @@
 // Makes a river from its number: the day's release, the rapids and the take-out.
 import random { Rng }
+import ./dam { Dam }
 import ./rapid { Line, Rapid, Side, Tip }
 import ./water { Flow, Minute, Place, Pulse, Release, base_flow }
 
@@ -27,10 +28,12 @@ spec fn has_true_tip(rapid: Rapid) -> Bool {
   }
 }
 
-// No line is clean without the release, and one is clean at some minute while it passes.
+// No line is clean without the release, and one is clean at some minute while it rises.
 spec fn suits_the_release(rapid: Rapid, pulse: Pulse) -> Bool {
   (every line in rapid.lines { line.low > base_flow }) and any line in rapid.lines {
-    any minute: Minute { line.low <= pulse.flow(minute) <= line.high }
+    any minute: Minute {
+      minute <= pulse.crests and line.low <= pulse.flow(minute) <= line.high
+    }
   }
 }
 
@@ -53,6 +56,19 @@ pub fn River.new(number: Int) -> River uses nothing {
   }
 
   River { number, release, rapids, take_out: place }
+}
+
+// That minute is clean on the whole flow too, whenever the dam is called, since a second release
+// arrives only after the first has crested.
+pub proof fn every_rapid_is_clean_at_some_minute(number: Int, dam: Dam) {
+  spec river = River.new(number)
+  claim if dam.release == river.release {
+    every rapid in river.rapids {
+      any line in rapid.lines {
+        any minute: Minute { line.outcome(dam.flow_at(rapid.place, minute)) == :clean }
+      }
+    }
+  }
 }
 
 // Every rapid has a deep line that's good early and gets the biggest waves, a shallow one that

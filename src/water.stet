@@ -128,7 +128,9 @@ pub proof fn rises_once_and_falls_once(pulse: Pulse, earlier: Minute, later: Min
 pub proof fn rise_passes_near(pulse: Pulse, flow: Flow) {
   require pulse.crests - pulse.arrives >= 10 and base_flow < flow <= pulse.crest
 
-  claim any minute: Minute { flow <= pulse.flow(minute) <= flow + pulse.crest / 10 }
+  claim any minute: Minute {
+    minute <= pulse.crests and flow <= pulse.flow(minute) <= flow + pulse.crest / 10
+  }
 
   // The first minute that has at least that flow is the one.
   spec rise = pulse.crests - pulse.arrives
