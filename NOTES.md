@@ -1,7 +1,7 @@
 # Notes
 
 ## Open questions about the spec
-1. What time should a line show if the water will rise above its range before it drops below it? The ticket for `Clean to` names only the drop, but that would break rules 2 and 8. On river 1, after `s`, `d`, `u` and `w`, the right line (33-91) would read `Clean to 13:32`, though it swamps or flips the raft from 11:01 to 13:24. So there the time is the last minute before the waves, `Clean to 11:00`. Is that what you want, or should the card also say which hazard comes next?
+None.
 
 ## Rules that must always hold
 1. An action costs exactly the whole minutes that I was shown, and nothing else moves the clock.
@@ -27,8 +27,8 @@
 - A run is decided by the flow in the minute that it starts, and the time to paddle on by the flow where and when the raft leaves: 18 minutes a kilometer at the base flow, and about 6 at the crest.
 - Below a line's range the raft scrapes, and below 70% of its low end it pins. Above the range it swamps, and above 120% of its high end it flips.
 - The class is I, plus one for each line that would scrape or swamp and two for each that would pin or flip, up to V.
-- A rapid is scouted once. Its report then follows the flow for as long as the raft stays there, waiting or calling. Scouting and waiting needn't lead to a clean line.
-- Above a scouted rapid, a line that's clean now reads `Clean to 10:46`. That's the last minute before the flow there next leaves the line's range, whose ends are both clean, and it may be the present minute. A later clean spell doesn't count. No other line has a time, and nor does the card after a run.
+- A rapid is scouted once. Its report then follows the flow for as long as the raft stays there, waiting or calling. Scouting and waiting needn't lead to a clean line, and the briefing doesn't warn of that.
+- Above a scouted rapid, a line that's clean now reads `Clean to 10:46`. That's the last minute before the flow there next leaves the line's range, whose ends are both clean, and it may be the present minute. Leaving it at either end counts, even for one minute, and the hazard isn't named. A later clean spell doesn't count. No other line has a time, and nor does the card after a run.
 - Where a later day leaves no room for `Clean to`, the line reads `OK to 00:16+1d`, and from +10d just `to 00:16+10d`.
 - The raft can wait only above a rapid. There's no nightfall and no limit on waiting, and a time on a later day reads like 02:00+1d. The timetable has room for up to +999d.
 - A clean run scores its flow plus 10 for each class, a pin or a flip loses 50, and anything else scores 0. The finishing time doesn't count.
