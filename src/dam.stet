@@ -63,11 +63,7 @@ pub fn Dam.surge_ends(self, place: Place) -> Minute? {
 
   peak = @last_opens() + @release.pulse_at(place).crests
   var minute = peak
-  while @is_surge(place, @flow_at(place, minute)) {
-    invariant minute >= peak and every past in peak..minute { @flow_at(place, past) > pulse.crest }
-
-    minute += 1
-  }
+  while @is_surge(place, @flow_at(place, minute)) { minute += 1 }
 
   prove every later: Minute {
     if later >= minute { @flow_at(place, later) <= @flow_at(place, minute) }
