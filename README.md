@@ -62,10 +62,11 @@ The proofs are about the rules, and stop short of the screen. Each holds for eve
   run starts. The class counts the three lines' mishaps as NOTES.md says, and the hints go by the
   worst rocks and the worst waves on any line. A carry never ends in trouble.
 - **The water.** A release's front takes 12 minutes a kilometer and its tail 16. Before and after
-  that it brings nothing, and in between it rises once and falls once, at a steady rate. A
-  kilometer or more downstream, it arrives later, ends later, lasts longer and crests no higher.
-  Spreading lowers the crest just enough to keep the same amount of water, apart from rounding. The
-  whole flow that you meet is, in every minute, the base flow, once, plus what each release brings.
+  that it brings nothing, and in between it rises once and falls once, each at a steady rate,
+  rounded down. A kilometer or more downstream, it arrives later, ends later, lasts longer and
+  crests no higher. Spreading lowers the crest just enough to keep the same amount of water, apart
+  from rounding. In every minute, the flow that you meet is the base flow, once, plus what each
+  release brings.
 - **The trend** is "not here yet" exactly until the first release arrives, and "arriving" exactly in
   the minute that either does. It's "more to come" only between those two minutes. It's "left behind"
   exactly when the last release has gone, and then no more water comes unless you call.
@@ -86,8 +87,8 @@ The compiler also checks that making a river and taking an action use no clock, 
 input.
 
 ## What's only tested
-- Everything on the screen, including that the minutes, hints, scouting reports and `Clean to` times
-  that you read there are the ones that the rules use. The tests play sixty whole trips by their
+- Everything on the screen, including that the minutes, hints, scouting reports, `Clean to` times and
+  surges' ends that you read there are the ones that the rules use. The tests play sixty whole trips by their
   keys, twenty of them with a call, and on every screen they compare the card, the gauge, the side
   view and the title bar with the rules.
   They also do what each row of the menu offers, to see that its minutes and its water come true,
