@@ -114,4 +114,4 @@ The rules are in src/water.stet, dam.stet, rapid.stet, river.stet, trip.stet and
 know nothing of the screen. src/view.stet lays the screen out from card.stet, gauge.stet, menu.stet,
 chart.stet and briefing.stet.
 
-src/player.tests plays the trips that the screen's tests read.
+src/testing/guides.tests plays the trips that the screen's tests read.

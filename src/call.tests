@@ -1,5 +1,5 @@
 // Trips on river 1 that call the dam or wait for water, with the owner's own numbers.
-import ./player { Player, on_river }
+import ./testing/player { Player, on_river }
 
 // The screen after these keys, with single spaces between its words.
 fn words_after(edit player: Player, keys: Str) -> Text {

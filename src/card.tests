@@ -1,6 +1,8 @@
 // Reads the card on every screen of whole trips. The wording is spelled out again here, so that a
 // slip in one of the card's tables shows.
-import ./player { Sight, on_the_way, trip_count, whole_flow }
+import ./testing/guides { on_the_way, trip_count }
+import ./testing/sight { Sight }
+import ./testing/water_model { whole_flow }
 
 fn card_row(sight: Sight, row: Int) -> Text { "{sight.cells(6 + row, 2, 48).trim()}" }
 

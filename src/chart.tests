@@ -1,7 +1,10 @@
 // Compares the chart at the end of whole trips with what was seen on the way down.
 import ./app { App }
-import ./player { Player, Sight, openings, trip_count, whole_flow, whole_trip }
-import ./samples { sample_trip }
+import ./testing/guides { trip_count, whole_trip }
+import ./testing/player { Player }
+import ./testing/samples { sample_trip }
+import ./testing/sight { Sight }
+import ./testing/water_model { openings, whole_flow }
 
 const top_row = 5
 const first_column = 16

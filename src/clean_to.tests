@@ -1,8 +1,9 @@
 // How long the card says that a scouted line stays clean, with the owner's own numbers.
-import ./player { Player, Sight, on_river }
-import ./rapid { Side }
-import ./trip { Action }
 import ./look
+import ./rapid { Side }
+import ./testing/player { Player, on_river }
+import ./testing/sight { Sight }
+import ./trip { Action }
 
 const hazard_row = 16
 const range_row = 17

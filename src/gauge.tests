@@ -1,5 +1,8 @@
 // Reads both views of the water on every screen of whole trips.
-import ./player { Player, Sight, on_river, on_the_way, openings, trip_count, whole_flow }
+import ./testing/guides { on_the_way, trip_count }
+import ./testing/player { Player, on_river }
+import ./testing/sight { Sight }
+import ./testing/water_model { openings, whole_flow }
 import ./trip { Action }
 
 fn gauge_row(sight: Sight, row: Int) -> Text { "{sight.cells(6 + row, 54, 24).trim()}" }

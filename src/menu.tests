@@ -1,7 +1,10 @@
 // Reads the menu on every screen of whole trips, and then does what it offers, to see if it was
 // right.
 import ./app { App }
-import ./player { Player, Sight, on_the_way, openings, trip_count }
+import ./testing/guides { on_the_way, trip_count }
+import ./testing/player { Player }
+import ./testing/sight { Sight }
+import ./testing/water_model { openings }
 
 // The rows under the card that aren't blank, with single spaces between their words.
 fn menu_rows(sight: Sight) -> List<Text> {

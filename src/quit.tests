@@ -1,6 +1,7 @@
 // Quitting, and being asked first.
 import ./app { App }
-import ./player { Player, on_river, on_the_way }
+import ./testing/guides { on_the_way }
+import ./testing/player { Player, on_river }
 import ./trip { Trip }
 
 const question = "Quit this trip? y quits, any other key goes on"

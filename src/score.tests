@@ -1,5 +1,5 @@
 import ./rapid { Outcome }
-import ./samples { sample_trip }
+import ./testing/samples { sample_trip }
 import ./trip { Run }
 
 fn run_that_ends(outcome: Outcome) -> Crossing {

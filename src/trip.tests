@@ -1,4 +1,4 @@
-import ./samples { sample_river, sample_trip }
+import ./testing/samples { sample_river, sample_trip }
 
 test "running before the water comes pins the raft, which has to be freed" {
   var trip = sample_trip([:run(:middle)])

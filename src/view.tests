@@ -1,8 +1,9 @@
 // The keys, and screens that were worked out by hand. Each part of the screen also has tests of its
 // own, which read it all through whole trips.
-import ./player { Player, on_river, trip_count, whole_trip }
 import ./rapid { Side }
-import ./samples { sample_trip }
+import ./testing/guides { trip_count, whole_trip }
+import ./testing/player { Player, on_river }
+import ./testing/samples { sample_trip }
 import ./trip { Action }
 
 fn on_sample_river() -> Player { Player.new(App { trip: sample_trip([]) }) }

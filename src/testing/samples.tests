@@ -1,8 +1,8 @@
 // A short river with round numbers, for tests whose answers are worked out by hand.
-import ./rapid { Line, Rapid }
-import ./river { River }
-import ./trip { Action, Trip }
-import ./water { Place, Release }
+import ../rapid { Line, Rapid }
+import ../river { River }
+import ../trip { Action, Trip }
+import ../water { Place, Release }
 
 fn sample_rapid(name: Str, place: Place) -> Rapid {
   Rapid {

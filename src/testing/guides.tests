@@ -1,60 +1,11 @@
-// Plays the game through its keys with no terminal, and reads the screen as a person would.
+// Pretend guides, who play the whole trips that the screen's tests read.
 import random { Rng }
-import extra/term_ui as ui
-import extra/tui { Frame, Style }
-import ./app { App }
-import ./dam { Trend }
-import ./rapid { Outcome, Side }
-import ./trip { Action, Stage, Trip }
-import ./view
-import ./water { Minute, Phase, Place }
-
-pub data Player { app: App, session: ui.Session }
-
-pub fn Player.new(take app: App) -> Player { Player { app, session: ui.Session.new((80, 24)) } }
-
-// Types these keys, and returns the text on the screen afterward.
-pub fn Player.press(edit self, keys: Str) -> Text {
-  @session.send_keys(keys)
-  @render().text()
-}
-
-// The style of the one piece of the screen that has this text.
-pub fn Player.style_of(edit self, text: Str) -> Style {
-  pieces = @render().runs().flat_map(row => row.filter(run => run.text.contains(text)))
-  [piece] = pieces else panic("{text} is on the screen {pieces.size} times")
-  piece.style
-}
-
-fn Player.render(edit self) -> Frame {
-  edit app = @app
-  @session.render((edit provider) => with ui.View = edit provider { view.show(edit app) })
-}
-
-// Past the briefing, and above the first rapid.
-pub fn on_river(number: Int) -> Player { Player.new(App { ..App.new(number), is_briefing: false }) }
-
-// A screen, and the trip that it has to be true to.
-pub data Sight { trip: Trip, rows: List<Text>, grid: List<List<Char>> }
-
-pub fn Sight.new(take trip: Trip, screen: Str) -> Sight {
-  rows = screen.split('\n').map(row => "{row}")
-  Sight { trip, grid: rows.map(row => row.char_list()), rows }
-}
-
-// A row is blank past its end.
-pub fn Sight.cell(self, row: Int, column: Int) -> Char { @grid[row].get(column) else ' ' }
-
-pub fn Sight.cells(self, row: Int, column: Int, width: Int) -> Text {
-  var text = ""
-  for at in column..column + width { text.push_char(@cell(row, at)) }
-  text
-}
-
-// The row with the bottom border of the card and the gauge, which is higher over a full menu.
-pub fn Sight.border_row(self) -> Size {
-  @rows.find_where(row => row.starts_with("╰")) else panic("the card has a border")
-}
+import ../dam { Trend }
+import ../rapid { Outcome, Side }
+import ../trip { Action, Stage, Trip }
+import ../water { Phase }
+import ./player { on_river }
+import ./sight { Sight }
 
 // The tests of the screen's parts each play this many trips. The last twenty call the dam.
 pub const trip_count = 60
@@ -88,18 +39,6 @@ pub fn whole_trip(number: Int) -> List<Sight> {
     keys =
       key_for(call else choose(trip, edit rng, skill: number % 10, is_hurried: 20 <= style < 50))
   }
-}
-
-// The minutes at which the gates have been told to open, worked out from the log.
-pub fn openings(trip: Trip) -> List<Int> {
-  call = trip.log.first_where(step => step.action == :call_dam) else return [0]
-  [0, max(call.start + call.minutes, trip.river.release.minutes + 10)]
-}
-
-// A plain model of the water: the base flow, once, plus what each release brings.
-pub fn whole_flow(trip: Trip, place: Place, minute: Minute) -> Int {
-  begun = openings(trip).filter(opens => opens <= minute)
-  10 + begun.sum(opens => trip.river.release.flow_at(place, minute - opens) - 10)
 }
 
 // The screens before the chart.

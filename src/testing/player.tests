@@ -1,0 +1,30 @@
+// Plays the game through its keys, with no terminal.
+import extra/term_ui as ui
+import extra/tui { Frame, Style }
+import ../app { App }
+import ../view
+
+pub data Player { app: App, session: ui.Session }
+
+pub fn Player.new(take app: App) -> Player { Player { app, session: ui.Session.new((80, 24)) } }
+
+// Types these keys, and returns the text on the screen afterward.
+pub fn Player.press(edit self, keys: Str) -> Text {
+  @session.send_keys(keys)
+  @render().text()
+}
+
+// The style of the one piece of the screen that has this text.
+pub fn Player.style_of(edit self, text: Str) -> Style {
+  pieces = @render().runs().flat_map(row => row.filter(run => run.text.contains(text)))
+  [piece] = pieces else panic("{text} is on the screen {pieces.size} times")
+  piece.style
+}
+
+fn Player.render(edit self) -> Frame {
+  edit app = @app
+  @session.render((edit provider) => with ui.View = edit provider { view.show(edit app) })
+}
+
+// Past the briefing, and above the first rapid.
+pub fn on_river(number: Int) -> Player { Player.new(App { ..App.new(number), is_briefing: false }) }
