@@ -1,14 +1,8 @@
 // Reads the card on every screen of whole trips. The wording is spelled out again here, so that a
 // slip in one of the card's tables shows.
 import ./testing/guides { on_the_way, trip_count }
-import ./testing/sight { Sight }
+import ./testing/sight { Sight, range_row }
 import ./testing/water_model { whole_flow }
-
-fn card_row(sight: Sight, row: Int) -> Text { "{sight.cells(6 + row, 2, 48).trim()}" }
-
-fn lane_row(sight: Sight, side: Side, row: Int) -> Text {
-  "{sight.cells(10 + row, 2 + 16 * Int(side), 16).trim()}"
-}
 
 table Wording | hazard: Str     | verdict: Str | story: Str      | drawn_with: Str {
   clean       | "Clean"         | "Clean!"     | "whooping"      | "/"
@@ -43,24 +37,25 @@ fn expect_lanes(sight: Sight, flow: Int) {
   for side in Side.all {
     line = sight.trip.rapid().line(side)
     expected = wording(line.outcome(flow))
-    picture = List.filled_by(5, row => lane_row(sight, side, row)).join("\n")
+    lane = sight.lane(side)
+    picture = lane.picture.join("\n")
     expect Wording.all.filter(kind => picture.contains(kind.drawn_with)) == [expected]
-    expect lane_row(sight, side, 5) == side.name
-    expect lane_row(sight, side, 6)
+    expect lane.name == side.name
+    expect lane.status
       == if expected == :clean and sight.trip.is_above_rapid() {
         clean_wording(last_clean_minute(sight.trip, side))
       } else {
         expected.hazard
       }
 
-    expect lane_row(sight, side, 7) == "needs {line.low}-{line.high}"
+    expect lane.range == "needs {line.low}-{line.high}"
   }
 }
 
 test "the card names the rapid that the raft is at" {
   for sight in on_the_way(each(0..trip_count)) {
     title = "╭ {sight.trip.rapid().name}, rapid {sight.trip.stop + 1} of 12 ─"
-    expect sight.rows[5].starts_with(title)
+    expect sight.panel_titles().starts_with(title)
   }
 }
 
@@ -71,9 +66,9 @@ test "the class and the hints say what the three runs would meet now" {
 
     danger = runs.count(run => run != :clean) + runs.count(run => run is :pinned | :flipped)
     classes = ["I, easy", "II, lively", "III, tricky", "IV, hard", "V, fearsome"]
-    expect card_row(sight, 0) == "Class {classes[min(danger, 4)]}"
+    expect sight.card_row(0) == "Class {classes[min(danger, 4)]}"
 
-    expect card_row(sight, 1)
+    expect sight.card_row(1)
       == if runs.has(:pinned) {
         "Rocks  Bare boulders stand in the way."
       } else if runs.has(:scraped) {
@@ -82,7 +77,7 @@ test "the class and the hints say what the three runs would meet now" {
         "Rocks  All deep under water."
       }
 
-    expect card_row(sight, 2)
+    expect sight.card_row(2)
       == if runs.has(:flipped) {
         "Waves  A roar, and spray over the horizon."
       } else if runs.has(:swamped) {
@@ -99,7 +94,7 @@ test "the book names the line that needs the most water, or the one that can tak
     here = sight.trip.rapid()
     rockiest = Side.all.max_by(side => here.line(side).low) else panic("there are three sides")
     wildest = Side.all.min_by(side => here.line(side).high) else panic("there are three sides")
-    expect card_row(sight, 3) == match here.tip {
+    expect sight.card_row(3) == match here.tip {
       :rockiest(_) => "Book   \"The {rockiest.name} line is the rockiest.\""
       :biggest_waves(_) => "Book   \"The {wildest.name} line has the biggest waves.\""
     }
@@ -111,9 +106,10 @@ test "the lanes give nothing away until they're scouted, and then they're true" 
     if sight.trip.stage is :scouted { expect_lanes(sight, sight.trip.flow()) }
     if sight.trip.stage is not :unscouted { continue }
     for side in Side.all {
-      expect lane_row(sight, side, 2) == "░░░░░ ?? ░░░░░"
-      expect lane_row(sight, side, 6) == "not scouted"
-      expect lane_row(sight, side, 7) == if sight.border_row() == 17 { "─".repeat(16) } else { "" }
+      lane = sight.lane(side)
+      expect lane.picture[2] == "░░░░░ ?? ░░░░░"
+      expect lane.status == "not scouted"
+      expect lane.range == if sight.border_row() == range_row { "─".repeat(16) } else { "" }
     }
   }
 }
@@ -123,16 +119,16 @@ test "below a rapid, the card shows the crossing as it was, whatever the water d
     if sight.trip.is_above_rapid() { continue }
     crossing = sight.trip.crossings.last() else panic("the rapid has been crossed")
     :ran(run) = crossing else {
-      expect card_row(sight, 0) == "Carried. 0 points"
+      expect sight.card_row(0) == "Carried. 0 points"
       continue
     }
 
     expected = wording(run.outcome)
     sign = if run.outcome == :clean { "+" } else { "" }
-    expect card_row(sight, 0) == "{expected.verdict} {sign}{score.points(crossing)} points"
-    expect card_row(sight, 1) == "You ran the {run.side.name} line on {run.flow} m³/s."
-    expect "{card_row(sight, 2)} {card_row(sight, 3)}".contains(expected.story)
-    expect Side.all.filter(side => lane_row(sight, side, 2).contains("(=o=)")) == [run.side]
+    expect sight.card_row(0) == "{expected.verdict} {sign}{score.points(crossing)} points"
+    expect sight.card_row(1) == "You ran the {run.side.name} line on {run.flow} m³/s."
+    expect "{sight.card_row(2)} {sight.card_row(3)}".contains(expected.story)
+    expect Side.all.filter(side => sight.lane(side).picture[2].contains("(=o=)")) == [run.side]
     expect_lanes(sight, run.flow)
   }
 }

@@ -1,9 +1,9 @@
 // Compares the chart at the end of whole trips with what was seen on the way down.
 import ./app { App }
 import ./testing/guides { trip_count, whole_trip }
-import ./testing/player { Player }
+import ./testing/player { Player, on_sample_river }
 import ./testing/samples { sample_trip }
-import ./testing/sight { Sight }
+import ./testing/sight { Sight, squeezed }
 import ./testing/water_model { openings, whole_flow }
 
 const top_row = 5
@@ -113,14 +113,15 @@ test "the results and the score are the ones that the cards gave on the way" {
   for stop in 0..12 {
     card =
       sights.first_where(sight => sight.trip.crossings.size > stop) else panic("it was crossed")
-    [verdict, points, "points"] = card.cells(6, 2, 48).words().list() else panic("it has a result")
+    result = card.card_row(0)
+    [verdict, points, "points"] = result.words().list() else panic("it has a result")
     total += points.to_int() else panic("the points are a number")
     if call?.stop == stop { total -= 250 }
     if verdict == "Clean!" { clean += 1 }
 
     expected = if verdict == "Carried." { "Carried" } else { "{verdict.trim_suffix("!")} {points}" }
-    expect chart.cells(top_row + 1 + stop, 66, 14).words().list().join(" ") == expected
-    expect card.rows[0].ends_with("Score {total}")
+    expect squeezed(chart.cells(top_row + 1 + stop, 66, 14)) == expected
+    expect card.title_bar().ends_with("Score {total}")
   }
 
   scouted =
@@ -145,28 +146,28 @@ test "the chart tells a raft that outran the water from one that waited for it" 
     ("sm m  ", "Lower         │         ○──━━━━━━▓"),
     ("sm wwwwwwwr ", "Lower         │         ───━━●━▓"),
   )
-  var player = Player.new(App { trip: sample_trip([]) })
+  var player = on_sample_river()
   expect player.press(keys).contains(row)
 }
 
 test "the chart shows the release going by a raft that sat it out" {
   // The water is at Upper from minute 12 to 176, and the raft is carried from 200 to 240. A column
   // is 9 minutes.
-  var player = Player.new(App { trip: sample_trip([]) })
+  var player = on_sample_river()
   expect player.press("w".repeat(40) + "c c ").contains("Upper         │─{"━".repeat(19)}──○────  ")
 }
 
 test "a raft that just missed the water is dry, even in a column that had some" {
   // A column is 17 minutes, and one is from 255 to 271. The water has left Lower by 256, and the
   // raft comes at 270.
-  var player = Player.new(App { trip: sample_trip([]) })
+  var player = on_sample_river()
   screen = player.press("w".repeat(28) + "c " + "w".repeat(90) + "c ")
   expect screen.contains("Lower         │    {"▓".repeat(10)}▒──")
 }
 
 test "the take-out shows the call, the reopening and both releases" {
   var player = Player.new(App { trip: sample_trip([:scout, :run(:middle), :paddle_on, :call_dam]) })
-  rows = player.press("uuwwwr ").split('\n').list()
+  rows = player.press("uuwwwr ").rows
 
   // A column is 10 minutes. The gates reopen at minute 160. The raft is at Lower from 54 to 250,
   // and runs it at 247, on 10 + 24 + 88 m³/s. It takes out at 263, just ahead of the surge.

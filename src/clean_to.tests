@@ -5,73 +5,63 @@ import ./testing/player { Player, on_river }
 import ./testing/sight { Sight }
 import ./trip { Action }
 
-const hazard_row = 16
-const range_row = 17
-
-fn sight_after(edit player: Player, keys: Str) -> Sight {
-  screen = player.press(keys)
-  Sight.new(player.app.trip, screen)
-}
-
-// One row of the three lines, from left to right.
-fn lanes(sight: Sight, row: Int = hazard_row) -> List<Text> {
-  List.filled_by(3, lane => "{sight.cells(row, 2 + 16 * lane, 16).trim()}")
-}
-
-fn is_at(sight: Sight, time: Str, flow: Int) -> Bool {
-  sight.rows[0].contains("{time}   Score") and sight.rows[6].contains("│ {flow} m³/s")
-}
+fn flow_shown(sight: Sight) -> Int? { sight.gauge_rows()[0].cut_text(" m³/s").0.to_int() }
 
 test "a rapid that hasn't been scouted has no times" {
   var player = on_river(1)
-  sight = sight_after(edit player, "wwwww")
-  expect is_at(sight, "08:25", 113)
-  expect lanes(sight) == ["not scouted", "not scouted", "not scouted"]
+  sight = player.press("wwwww")
+  expect sight.is_at("08:25") and flow_shown(sight) == 113
+  expect sight.statuses() == ["not scouted", "not scouted", "not scouted"]
 }
 
 test "the clean lines have their times from scouting until the run" {
   var player = on_river(1)
-  scouted = sight_after(edit player, "s")
-  expect is_at(scouted, "08:31", 113)
-  expect lanes(scouted) == ["Clean to 10:46", "Clean to 10:50", "Waves: flip"]
-  expect lanes(scouted, range_row) == ["needs 81-136", "needs 49-113", "needs 33-91"]
-  expect lanes(sight_after(edit player, "w")) == lanes(scouted)
+  scouted = player.press("s")
+  expect scouted.is_at("08:31") and flow_shown(scouted) == 113
+  expect scouted.statuses() == ["Clean to 10:46", "Clean to 10:50", "Waves: flip"]
+  expect scouted.ranges() == ["needs 81-136", "needs 49-113", "needs 33-91"]
+  expect player.press("w").statuses() == scouted.statuses()
 
-  ran = sight_after(edit player, "m")
-  expect ran.rows[0].ends_with("Score 143") and lanes(ran) == ["Clean", "Clean", "Waves: flip"]
+  ran = player.press("m")
+  expect ran.title_bar().ends_with("Score 143")
+    and ran.statuses() == ["Clean", "Clean", "Waves: flip"]
 }
 
 test "the time can be the present minute, and a run that starts then is clean" {
   var player = on_river(1)
-  sight = sight_after(edit player, "s" + "w".repeat(27))
-  expect is_at(sight, "10:46", 83)
-  expect lanes(sight) == ["Clean to 10:46", "Clean to 10:50", "Clean to 10:52"]
+  sight = player.press("s" + "w".repeat(27))
+  expect sight.is_at("10:46") and flow_shown(sight) == 83
+  expect sight.statuses() == ["Clean to 10:46", "Clean to 10:50", "Clean to 10:52"]
   expect player.press("l").contains("Clean! +93 points")
 }
 
 test "a line loses its time once that has passed" {
   var player = on_river(1)
-  sight = sight_after(edit player, "s" + "w".repeat(28))
-  expect is_at(sight, "10:51", 46)
-  expect lanes(sight) == ["Rocks: pin", "Rocks: scrape", "Clean to 10:52"]
-  expect lanes(sight_after(edit player, "w")) == ["Rocks: pin", "Rocks: pin", "Rocks: pin"]
+  sight = player.press("s" + "w".repeat(28))
+  expect sight.is_at("10:51") and flow_shown(sight) == 46
+  expect sight.statuses() == ["Rocks: pin", "Rocks: scrape", "Clean to 10:52"]
+  expect player.press("w").statuses() == ["Rocks: pin", "Rocks: pin", "Rocks: pin"]
 }
 
 test "a call moves the time at once, if its water comes before the drop" {
   var player = on_river(12)
-  scouted = sight_after(edit player, "c s")
-  expect is_at(scouted, "09:38", 119) and scouted.rows[5].contains("Washboard")
-  expect lanes(scouted) == ["Rocks: scrape", "Waves: flip", "Clean to 11:00"]
+  scouted = player.press("c s")
+  expect scouted.is_at("09:38")
+    and flow_shown(scouted) == 119
+    and scouted.panel_titles().contains("Washboard")
+  expect scouted.statuses() == ["Rocks: scrape", "Waves: flip", "Clean to 11:00"]
 
-  called = sight_after(edit player, "d")
-  expect is_at(called, "09:48", 119) and lanes(called)[2] == "Clean to 13:10"
+  called = player.press("d")
+  expect called.is_at("09:48")
+    and flow_shown(called) == 119
+    and called.statuses()[2] == "Clean to 13:10"
 }
 
 test "a call leaves the time alone, if the river drops too far between the releases" {
   var player = on_river(1)
-  sight = sight_after(edit player, "sd")
-  expect is_at(sight, "08:41", 113)
-  expect lanes(sight) == ["Clean to 10:46", "Clean to 10:50", "Waves: flip"]
+  sight = player.press("sd")
+  expect sight.is_at("08:41") and flow_shown(sight) == 113
+  expect sight.statuses() == ["Clean to 10:46", "Clean to 10:50", "Waves: flip"]
 }
 
 test "a time on a later day is whole, and clear of the next line's text" {
@@ -83,10 +73,11 @@ test "a time on a later day is whole, and clear of the next line's text" {
   )
   var player = on_river(1)
   for _ in 0..160 + 288 * (days - 1) { player.app.trip.act(:wait) }
-  sight = sight_after(edit player, "dus")
-  expect is_at(sight, if days == 1 { "22:13" } else { "22:13+{days - 1}d" }, 113)
-  expect sight.cells(hazard_row, 2, 48) == row
-  expect lanes(sight, range_row) == ["needs 81-136", "needs 49-113", "needs 33-91"]
+  sight = player.press("dus")
+  expect sight.is_at(if days == 1 { "22:13" } else { "22:13+{days - 1}d" })
+    and flow_shown(sight) == 113
+  expect sight.spaced_statuses() == row
+  expect sight.ranges() == ["needs 81-136", "needs 49-113", "needs 33-91"]
 }
 
 // The water drops below these lines hours later, but a run in between would end in the waves.
@@ -94,7 +85,7 @@ test "a line that a rise or a surge will swamp is clean only until then" {
   (keys, lane, shown, waits, key) =
     each(("sduw", 2, "Clean to 11:00", 1, "r"), ("dc c c c su", 1, "Clean to 13:14", 3, "m"))
   var player = on_river(1)
-  expect lanes(sight_after(edit player, keys))[lane] == shown
+  expect player.press(keys).statuses()[lane] == shown
 
   var in_time = Player.new(player.app)
   expect in_time.press("w".repeat(waits - 1) + key).contains("Clean!")
@@ -127,9 +118,9 @@ test "on any river, a run is clean however long I wait, up to the time that I wa
   _ = player.press(each("s", "sd", "sdu"))
   for _ in 0..waits { player.app.trip.act(:wait) }
 
-  sight = sight_after(edit player, "")
+  sight = player.press("")
   for side in Side.all {
-    text = lanes(sight)[Int(side)]
+    text = sight.lane(side).status
     if text.starts_with("Rocks") or text.starts_with("Waves") { continue }
     to_spare = minutes_until(sight, text) else panic("{text} has no time that's still to come")
 

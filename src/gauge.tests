@@ -1,18 +1,9 @@
 // Reads both views of the water on every screen of whole trips.
 import ./testing/guides { on_the_way, trip_count }
 import ./testing/player { Player, on_river }
-import ./testing/sight { Sight }
+import ./testing/sight { Sight, gauge_left, gauge_width }
 import ./testing/water_model { openings, whole_flow }
 import ./trip { Action }
-
-fn gauge_row(sight: Sight, row: Int) -> Text { "{sight.cells(6 + row, 54, 24).trim()}" }
-
-// The rows between the forecast's hours and the gauge's border, with single spaces between words.
-fn timetable_rows(sight: Sight) -> List<Text> {
-  rows = List.filled_by(sight.border_row() - 6, row => gauge_row(sight, row))
-  hours = rows.find_where(row => row.starts_with("now ")) else panic("the forecast has its hours")
-  rows[hours + 1..].filter(row => not row.is_blank()).map(row => row.words().list().join(" "))
-}
 
 // A plain model of a surge's end, if the second crest is a surge at the raft's place.
 fn surge_end(trip: Trip) -> Int? {
@@ -87,8 +78,8 @@ fn trend_for(trip: Trip) -> Str {
 test "the gauge gives the flow at the raft, and which way it's going" {
   for sight in on_the_way(each(0..trip_count)) {
     trip = sight.trip
-    expect sight.rows[5].contains("╭ Water at km {trip.place() / 10}.{trip.place() % 10} ─")
-    expect gauge_row(sight, 0)
+    expect sight.panel_titles().contains("╭ Water at km {trip.place() / 10}.{trip.place() % 10} ─")
+    expect sight.gauge_rows()[0]
       == "{whole_flow(trip, trip.place(), trip.minute)} m³/s, {trend_for(trip)}"
   }
 }
@@ -112,15 +103,16 @@ test "the timetable is for the raft's place" {
         rows.insert(3, "Down to {pulse.crest} by {look.clock(ends)}")
       }
 
-      expect timetable_rows(sight) == rows
+      expect sight.timetable_rows() == rows
       continue
     }
 
-    top = sight.border_row() - 10
-    expect gauge_row(sight, top) == "{look.clock(pulse.arrives)}  Arrives"
-    expect gauge_row(sight, top + 1) == "{look.clock(pulse.crests)}  Crests at {pulse.crest}"
-    expect gauge_row(sight, top + 2) == "{look.clock(pulse.ebbs)}  Starts to drop"
-    expect gauge_row(sight, top + 3) == "{look.clock(pulse.gone)}  Gone"
+    expect sight.gauge_rows().last_items(4) == [
+      "{look.clock(pulse.arrives)}  Arrives",
+      "{look.clock(pulse.crests)}  Crests at {pulse.crest}",
+      "{look.clock(pulse.ebbs)}  Starts to drop",
+      "{look.clock(pulse.gone)}  Gone",
+    ]
   }
 }
 
@@ -129,9 +121,9 @@ test "the gauge's bars begin now, and each is the water here at the time under i
     rows = if surge_end(sight.trip) is none { 5 } else { 4 }
 
     // The hours are six columns apart, so a column is ten minutes.
-    expect sight.cells(7 + rows, 54, 24) == "now   +1h   +2h   +3h   "
-    for column in 0..24 {
-      expect bar_height(sight, 54 + column, top: 7, rows: rows) == height_for(
+    expect sight.cells(7 + rows, gauge_left, gauge_width) == "now   +1h   +2h   +3h   "
+    for column in 0..gauge_width {
+      expect bar_height(sight, gauge_left + column, top: 7, rows: rows) == height_for(
         sight.trip,
         sight.trip.place(),
         sight.trip.minute + 10 * column,
@@ -166,10 +158,8 @@ test "the side view has the water as it is now, and marks the raft and each rapi
 
 test "the side view doesn't float a raft that the water has yet to reach" {
   var player = on_river(429)
-  screen = player.press("ww")
-  expect screen.contains("10 m³/s, not here yet")
-
-  sight = Sight.new(player.app.trip, screen)
+  sight = player.press("ww")
+  expect sight.contains("10 m³/s, not here yet")
   expect sight.cell(4, 5) == '▲'
   expect bar_height(sight, 5, top: 1, rows: 3) == bar_height(sight, 75, top: 1, rows: 3)
 }
@@ -194,15 +184,10 @@ fn called_at_once(carries: Int) -> Player {
   player
 }
 
-fn sight_after(edit player: Player, keys: Str) -> Sight {
-  screen = player.press(keys)
-  Sight.new(player.app.trip, screen)
-}
-
 test "after a call, the timetable has a column for each release, and dims what has passed" {
   var player = called_at_once(0)
-  sight = sight_after(edit player, "uw")
-  expect List.filled_by(5, row => gauge_row(sight, 7 + row)) == [
+  sight = player.press("uw")
+  expect sight.gauge_rows()[7..12] == [
     "Arrives 08:12 10:52",
     "Crests  08:23 11:03",
     "m³/s   113   113",
@@ -214,20 +199,21 @@ test "after a call, the timetable has a column for each release, and dims what h
 
 test "a surge stands taller than the crests on each side of it" {
   var player = called_at_once(4)
-  sight = sight_after(edit player, "")
-  expect gauge_row(sight, 0) == "103 m³/s, at the crest"
-    and gauge_row(sight, 8) == "m³/s   103   144"
+  sight = player.press("")
+  expect sight.gauge_rows()[0] == "103 m³/s, at the crest"
+    and sight.gauge_rows()[8] == "m³/s   103   144"
 
   // It's 12:18, so the eighth bar is 13:28, and the sixteenth is on the second crest alone.
-  bars = List.filled_by(24, column => bar_height(sight, 54 + column, top: 7, rows: 4))
+  bars =
+    List.filled_by(gauge_width, column => bar_height(sight, gauge_left + column, top: 7, rows: 4))
   expect bars.max() == bars[7] and bars[7] > bars[0] and bars[0] == bars[15]
 }
 
 test "the timetable says when a surge is over" {
   var player = on_river(1)
-  elbow = sight_after(edit player, "d" + "c ".repeat(4))
-  expect elbow.rows[0].contains("12:18") and elbow.rows[5].contains("Devil's Elbow")
-  expect timetable_rows(elbow) == [
+  elbow = player.press("d" + "c ".repeat(4))
+  expect elbow.is_at("12:18") and elbow.panel_titles().contains("Devil's Elbow")
+  expect elbow.timetable_rows() == [
     "Arrives 10:24 13:04",
     "Crests 10:46 13:26",
     "m³/s 103 144",
@@ -238,10 +224,10 @@ test "the timetable says when a surge is over" {
   expect not player.style_of("Down to").dim
 
   // The last of the first release is too little to count.
-  otter = sight_after(edit player, "c ".repeat(3))
-  expect otter.rows[0].contains("15:29") and otter.rows[5].contains("Otter Slide")
-  expect timetable_rows(otter).has("Down to 96 by 16:13")
-  expect timetable_rows(otter).any(row => row.starts_with("Gone 16:14 "))
+  otter = player.press("c ".repeat(3))
+  expect otter.is_at("15:29") and otter.panel_titles().contains("Otter Slide")
+  expect otter.timetable_rows().has("Down to 96 by 16:13")
+  expect otter.timetable_rows().any(row => row.starts_with("Gone 16:14 "))
 }
 
 test "with no surge here, the timetable gives no end for one" {
@@ -262,10 +248,10 @@ test "with no surge here, the timetable gives no end for one" {
 
 test "a surge can outlast the second crest, and its end dims once it's past" {
   var player = on_river(40)
-  sight = sight_after(edit player, "d" + "c ".repeat(11))
-  expect sight.rows[0].contains("19:57") and sight.rows[5].contains("Corkscrew")
-  expect timetable_rows(sight).any(row => row.starts_with("Drops ") and row.ends_with(" 18:43"))
-  expect timetable_rows(sight).has("Down to 73 by 18:48") and player.style_of("Down to").dim
+  sight = player.press("d" + "c ".repeat(11))
+  expect sight.is_at("19:57") and sight.panel_titles().contains("Corkscrew")
+  expect sight.timetable_rows().any(row => row.starts_with("Drops ") and row.ends_with(" 18:43"))
+  expect sight.timetable_rows().has("Down to 73 by 18:48") and player.style_of("Down to").dim
 
   // That's 18:47 and 18:48.
   expect [647, 648].map(minute => whole_flow(sight.trip, sight.trip.place(), minute)) == [74, 72]
@@ -274,7 +260,7 @@ test "a surge can outlast the second crest, and its end dims once it's past" {
 test "a surge's end isn't past until the minute after it" {
   (keys, now, is_past) = each(("s" + "w".repeat(13), "13:52", false), ("uswwww", "13:53", true))
   var player = called_at_once(4)
-  expect player.press(keys).contains("{now}   Score")
+  expect player.press(keys).is_at(now)
   expect player.style_of("Down to 103 by 13:52").dim == is_past
 }
 
@@ -288,7 +274,7 @@ fn number_of(digits: Str) -> Int { digits.to_int() else panic("{digits} isn't a 
 
 // The words after a row's title, if the timetable has that row.
 fn timetable_cells(sight: Sight, title: Str) -> List<Text> {
-  row = timetable_rows(sight).first_where(row => row.starts_with(title)) else return []
+  row = sight.timetable_rows().first_where(row => row.starts_with(title)) else return []
   row.trim_prefix(title).words().map(word => "{word}")
 }
 
@@ -324,7 +310,7 @@ test "on any river, and at each rapid, the water that the timetable promises com
   for _ in 0..waits { player.app.trip.act(:wait) }
   player.app.trip.act(:call_dam)
   while player.app.trip.stage is not :finished {
-    expect_the_timetable_comes_true(sight_after(edit player, ""))
+    expect_the_timetable_comes_true(player.press(""))
     for action in [Action.carry, :paddle_on] { player.app.trip.act(action) }
   }
 }
@@ -339,6 +325,6 @@ test "in the minute that either release arrives, the gauge says so" {
     ("u{"w".repeat(34)}du", "11:24", "10 m³/s, arriving"),
   )
   var player = on_river(1)
-  sight = sight_after(edit player, keys)
-  expect sight.rows[0].contains("{time}   Score") and gauge_row(sight, 0) == reading
+  sight = player.press(keys)
+  expect sight.is_at(time) and sight.gauge_rows()[0] == reading
 }

@@ -3,14 +3,7 @@
 import ./app { App }
 import ./testing/guides { on_the_way, trip_count }
 import ./testing/player { Player }
-import ./testing/sight { Sight }
 import ./testing/water_model { openings }
-
-// The rows under the card that aren't blank, with single spaces between their words.
-fn menu_rows(sight: Sight) -> List<Text> {
-  rows = sight.rows[sight.border_row() + 1..].filter(row => not row.is_blank())
-  rows.map(row => row.words().list().join(" "))
-}
 
 fn after(take trip: Trip, action: Action) -> Trip {
   trip.act(action)
@@ -76,7 +69,7 @@ fn rows_in_hindsight(trip: Trip) -> List<Text> {
 
 test "the minutes, the time and the water that each row foretells all come true" {
   for sight in on_the_way(each(0..trip_count)) {
-    expect menu_rows(sight) == rows_in_hindsight(sight.trip)
+    expect sight.menu_rows() == rows_in_hindsight(sight.trip)
   }
 }
 
@@ -103,7 +96,7 @@ test "all the way down, a key makes one move at its row's cost, or none if it ha
       var player = Player.new(App { trip: sight.trip })
       _ = player.press(key)
       later = player.app.trip
-      row = menu_rows(sight).first_where(row => row.starts_with(label)) else {
+      row = sight.menu_rows().first_where(row => row.starts_with(label)) else {
         expect later == sight.trip
         continue
       }
@@ -130,6 +123,6 @@ test "other keys, the briefing, a resize and the real clock leave the trip as it
     player.session.resize((40, 10))
     _ = player.press("lmrscwud \r")
     player.session.resize((80, 24))
-    expect player.press("") == sight.rows.join("\n") and player.app.trip == sight.trip
+    expect player.press("") == sight
   }
 }

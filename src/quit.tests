@@ -11,7 +11,8 @@ test "in mid-trip q asks first, and only y then quits" {
   before = player.press("sm ")
   asked = player.press("q")
   expect not player.session.has_quit() and asked.contains(question)
-  expect asked.lines()[0] == before.lines()[0] and before.lines()[0].ends_with("08:49   Score 143")
+  expect asked.title_bar() == before.title_bar()
+    and before.title_bar().ends_with("08:49   Score 143")
   expect player.press("w") == before
 
   later = player.press("w")
@@ -102,7 +103,7 @@ test "after q, y quits, and any other key only puts everything back as it was" {
     var player = Player.new(app)
     before = player.press("")
     asked = player.press("q")
-    expect asked.contains(question) and asked.lines()[0] == before.lines()[0]
+    expect asked.contains(question) and asked.title_bar() == before.title_bar()
     for key in keyboard().filter(key => key != "y") {
       expect player.press(key) == before and player.app == app
       expect player.press("q") == asked and not player.session.has_quit()

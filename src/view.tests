@@ -2,27 +2,19 @@
 // own, which read it all through whole trips.
 import ./rapid { Side }
 import ./testing/guides { trip_count, whole_trip }
-import ./testing/player { Player, on_river }
-import ./testing/samples { sample_trip }
+import ./testing/player { Player, on_river, on_sample_river }
+import ./testing/sight { Sight }
 import ./trip { Action }
 
-fn on_sample_river() -> Player { Player.new(App { trip: sample_trip([]) }) }
-
-fn screen_after(keys: Str) -> Text {
-  var player = on_sample_river()
-  player.press(keys)
-}
-
-// The minutes in the menu's row for these keys, read from the screen as a person would.
-fn minutes_shown(screen: Str, keys: Str) -> Int? {
-  row = try screen.lines()
-    .first_where(line => line.starts_with(" {keys}  ") and line.contains(" min "))
+// The minutes in the menu's row for these keys.
+fn minutes_shown(screen: Sight, keys: Str) -> Int? {
+  row = try screen.rows.first_where(row => row.starts_with(" {keys}  ") and row.contains(" min "))
   (before, _) = row.cut_text(" min ")
   (try before.words().last()).to_int()
 }
 
 test "the menu shows each action's minutes, and the water that it leads to" {
-  screen = screen_after("")
+  screen = on_sample_river().press("")
   expect screen.contains("l m r  Run left, middle or right   3 min   on the 10 m³/s here now")
   expect screen.contains(
     "s      Scout the three lines      20 min   until 08:20, with 82 m³/s here"
@@ -33,9 +25,10 @@ test "the menu shows each action's minutes, and the water that it leads to" {
   expect screen.contains(
     "w      Wait in the eddy            5 min   until 08:05, with 10 m³/s here"
   )
-  expect screen_after("sm")
+  expect on_sample_river()
+    .press("sm")
     .contains("Paddle to Lower            31 min   until 08:54, with 10 m³/s there")
-  expect screen_after("m").contains("Space  Haul the raft free         45 min")
+  expect on_sample_river().press("m").contains("Space  Haul the raft free         45 min")
 }
 
 test "the letters and the arrows run the lines that they name" {
@@ -95,9 +88,9 @@ test "every screen fits, under a title bar with the river, the time and the scor
   number = each(0..trip_count)
   for sight in whole_trip(number) {
     (minute, points) = (sight.trip.minute, score.total(sight.trip))
-    expect sight.rows[0].ends_with("River {number}   {look.clock(minute)}   Score {points}")
-    expect sight.rows[0].starts_with(" Ride the Dam Release ")
-    expect sight.rows[0].contains("? help  q quit") == (sight.trip.stage is not :finished)
+    expect sight.title_bar().ends_with("River {number}   {look.clock(minute)}   Score {points}")
+    expect sight.title_bar().starts_with(" Ride the Dam Release ")
+    expect sight.title_bar().contains("? help  q quit") == (sight.trip.stage is not :finished)
     expect sight.rows.size == 24 and not sight.rows.any(row => row.contains("…"))
   }
 }
@@ -125,15 +118,15 @@ test "a call that's made months late still leaves every time and flow whole" {
 }
 
 test "an unscouted card gives hints, and keeps the lines hidden" {
-  screen = screen_after("")
+  screen = on_sample_river().press("")
   expect screen.contains("Upper, rapid 1 of 2") and screen.contains("Class V, fearsome")
   expect screen.contains("Bare boulders") and screen.contains("Nothing is breaking")
   expect screen.contains("The right line is the rockiest")
-  expect screen.count("not scouted") == 3 and not screen.contains("needs")
+  expect screen.text.count("not scouted") == 3 and not screen.contains("needs")
 }
 
 test "a scouted card gives each line's hazard and range" {
-  screen = screen_after("s")
+  screen = on_sample_river().press("s")
   expect screen.contains("Class IV, hard")
     and screen.contains("Some lurk")
     and screen.contains("A roar")
@@ -164,19 +157,10 @@ test "the timetable dims what has passed" {
 }
 
 test "the card says how the rapid was crossed" {
-  expect screen_after("sm").contains("Clean! +122 points")
-  expect screen_after("sm").contains("You ran the middle line on 82 m³/s")
-  expect screen_after("sl").contains("Flipped! -50 points")
-  expect screen_after("c").contains("Carried. 0 points")
-}
-
-// The words under one line of the card, in the row that holds its hazard, without any time.
-fn hazard_shown(screen: Str, lane: Int) -> Text {
-  lines = screen.lines()
-  ranges = lines.find_where(line => line.contains("needs")) else panic("the card isn't scouted")
-  cells = lines[ranges - 1].char_list()[2 + 16 * lane..][..16]
-  text = cells.map(char => "{char}").join("")
-  text.words().filter(word => not word[0].is_digit()).join(" ")
+  expect on_sample_river().press("sm").contains("Clean! +122 points")
+  expect on_sample_river().press("sm").contains("You ran the middle line on 82 m³/s")
+  expect on_sample_river().press("sl").contains("Flipped! -50 points")
+  expect on_sample_river().press("c").contains("Carried. 0 points")
 }
 
 table result_promised(hazard: Str) -> Str {
@@ -197,7 +181,7 @@ test "what a scouted card says of a line is what happens" (
   carries: Carries,
   waits: Waits,
 ) {
-  lane = each(0..3)
+  side = each(Side.all)
   var player = on_river(number)
   for _ in 0..carries {
     for action in [Action.carry, :paddle_on] { player.app.trip.act(action) }
@@ -206,30 +190,31 @@ test "what a scouted card says of a line is what happens" (
   _ = player.press(each("s", "sdu"))
   for _ in 0..waits { player.app.trip.act(:wait) }
 
-  promise = result_promised(hazard_shown(player.press(""), lane))
-  expect player.press("lmr"[lane..lane + 1]).contains(promise)
+  status = player.press("").lane(side).status
+  without_time = status.words().filter(word => not word[0].is_digit()).join(" ")
+  expect player.press(side.name[..1]).contains(result_promised(without_time))
 }
 
 test "the gauge gives the flow here, and when it will change" {
-  screen = screen_after("")
+  screen = on_sample_river().press("")
   expect screen.contains("Water at km 1.0") and screen.contains("10 m³/s, not here yet")
   expect screen.contains("08:12  Arrives") and screen.contains("08:23  Crests at 109")
   expect screen.contains("10:42  Starts to drop") and screen.contains("10:56  Gone")
-  expect screen_after("s").contains("82 m³/s, rising")
-  expect screen_after("sw").contains("109 m³/s, at the crest")
-  expect screen_after("w".repeat(34)).contains("52 m³/s, falling")
-  expect screen_after("w".repeat(36)).contains("10 m³/s, left behind")
+  expect on_sample_river().press("s").contains("82 m³/s, rising")
+  expect on_sample_river().press("sw").contains("109 m³/s, at the crest")
+  expect on_sample_river().press("w".repeat(34)).contains("52 m³/s, falling")
+  expect on_sample_river().press("w".repeat(36)).contains("10 m³/s, left behind")
 }
 
 test "the side view shows a raft that has outrun the water" {
-  rows = screen_after("sm ").lines().map(line => line.char_list())
+  rows = on_sample_river().press("sm ").grid
   raft = rows[4].find('▲') else panic("the raft isn't drawn")
   expect raft == 4 + 71 * 60 / 80
   expect rows[3][raft] == '▂' and rows[3][raft / 2] == '█' and rows[1][4] == '█'
 }
 
 test "the trip ends with a score and a chart" {
-  screen = screen_after("sm wwwwwwwr ")
+  screen = on_sample_river().press("sm wwwwwwwr ")
   expect screen.contains("Final score 266: Hiker with a boat")
   expect screen.contains("You took out at 09:45, having run 2 of 2 rapids clean and scouted 1.")
   expect screen.contains(
@@ -238,7 +223,7 @@ test "the trip ends with a score and a chart" {
 
   // A column is 6 minutes. The raft is at Upper from minute 0 to 23, and runs it at 20. It's at
   // Lower from 54 to 92, and runs it at 89. The water reaches them at 12 and 72.
-  expect screen.lines()[5..11].join("\n") == """
+  expect screen.rows[5..11].join("\n") == """
      Dam           │▒▓▓▓▓▓▓▓▓▓▓▓▓▓▓▓▓▓▓▓▓▓▓▓▓▓▒
      Upper         │──━●▓▓▓▓▓▓▓▓▓▓▓▓▓▓▓▓▓▓▓▓▓▓▓▓▒░                     Clean   +122
      Lower         │         ───━━●━▓▓▓▓▓▓▓▓▓▓▓▓▓▓▓▓▓▓▓▓▓▓▓▒▒░░        Clean   +144
@@ -252,7 +237,7 @@ test "a trip of many days still charts the water and the raft at every place" {
   var player = on_river(1)
   for _ in 0..20_000 { player.app.trip.act(:wait) }
   screen = player.press("c ".repeat(12))
-  places = screen.lines().filter(line => line.contains("│"))
+  places = screen.rows.filter(line => line.contains("│"))
   expect places.size == 14 and places[1..].all(line => line.count("○") == 1)
   expect places[0].contains("│▓") and places[1].contains("│━─")
   expect places[2..].all(line => line.contains("▒") or line.contains("▓"))
@@ -268,7 +253,7 @@ test "any trip can be finished, and the same keys give the same chart" (
   expect ending.contains("Final score") and not ending.contains("…")
 
   // The take-out has a mark too, and the legend has both.
-  expect ending.count("●") + ending.count("○") == 12 + 3
+  expect ending.text.count("●") + ending.text.count("○") == 12 + 3
 
   expect player.press("a").contains("08:00   Score 0")
   expect player.press(keys) == ending
@@ -303,19 +288,19 @@ test "a starts the same river afresh, and n another one" {
 
 test "the briefing gives this river's numbers, and the points and minutes in NOTES.md" {
   var player = Player.new(App.new(1))
-  words = player.press("").words().list().join(" ")
-  expect words.contains("At 08:00 the dam lets out 105 m³/s for 150 minutes")
-  expect words.contains("You have 12 rapids and 33.5 km to go.")
-  expect words.contains(
+  page = player.press("")
+  expect page.says("At 08:00 the dam lets out 105 m³/s for 150 minutes")
+  expect page.says("You have 12 rapids and 33.5 km to go.")
+  expect page.says(
     "\"Clean to\" is the last minute to start a run before the flow leaves that range."
   )
-  expect words.contains("A call can move a \"Clean to\" time.")
-  expect words.contains("or with u until a release arrives")
-  expect words.contains("Call the dam with d, once a trip") and words.contains("Beware the surge")
-  expect words.contains("It takes 10 minutes and costs 250 points.")
-  expect words.contains("A clean run scores its flow, plus 10 for each class.")
-  expect words.contains("A scrape or a swamping scores nothing, and takes 15 minutes to put right.")
-  expect words.contains("A flip or a pin loses 50, and takes 35 or 45 minutes.")
+  expect page.says("A call can move a \"Clean to\" time.")
+  expect page.says("or with u until a release arrives")
+  expect page.says("Call the dam with d, once a trip") and page.says("Beware the surge")
+  expect page.says("It takes 10 minutes and costs 250 points.")
+  expect page.says("A clean run scores its flow, plus 10 for each class.")
+  expect page.says("A scrape or a swamping scores nothing, and takes 15 minutes to put right.")
+  expect page.says("A flip or a pin loses 50, and takes 35 or 45 minutes.")
 }
 
 test "the game opens on a briefing that fits the screen, and takes no moves" (number: Int) {
@@ -327,6 +312,6 @@ test "the game opens on a briefing that fits the screen, and takes no moves" (nu
 }
 
 test "? brings the briefing back, and leaving it isn't a move" {
-  expect screen_after("c?").contains("lets out 100 m³/s for 150 minutes")
-  expect screen_after("c? ") == screen_after("c")
+  expect on_sample_river().press("c?").contains("lets out 100 m³/s for 150 minutes")
+  expect on_sample_river().press("c? ") == on_sample_river().press("c")
 }

@@ -25,8 +25,7 @@ pub fn whole_trip(number: Int) -> List<Sight> {
   }
 
   loop {
-    screen = player.press(keys)
-    sights.push(Sight.new(player.app.trip, screen))
+    sights.push(player.press(keys))
     if player.app.trip.stage is :finished { return sights }
     trip = player.app.trip
     style = number % trip_count

@@ -3,15 +3,18 @@ import extra/term_ui as ui
 import extra/tui { Frame, Style }
 import ../app { App }
 import ../view
+import ./samples { sample_trip }
+import ./sight { Sight }
 
 pub data Player { app: App, session: ui.Session }
 
 pub fn Player.new(take app: App) -> Player { Player { app, session: ui.Session.new((80, 24)) } }
 
-// Types these keys, and returns the text on the screen afterward.
-pub fn Player.press(edit self, keys: Str) -> Text {
+// Types these keys, and returns the screen afterward.
+pub fn Player.press(edit self, keys: Str) -> Sight {
   @session.send_keys(keys)
-  @render().text()
+  text = @render().text()
+  Sight.new(@app.trip, text)
 }
 
 // The style of the one piece of the screen that has this text.
@@ -28,3 +31,5 @@ fn Player.render(edit self) -> Frame {
 
 // Past the briefing, and above the first rapid.
 pub fn on_river(number: Int) -> Player { Player.new(App { ..App.new(number), is_briefing: false }) }
+
+pub fn on_sample_river() -> Player { Player.new(App { trip: sample_trip([]) }) }
