@@ -1,9 +1,8 @@
 // How long the card says that a scouted line stays clean, with the owner's own numbers.
 import ./look
 import ./rapid { Side }
-import ./testing/player { Player, on_river }
+import ./testing/player { Carries, Player, Waits, on_river }
 import ./testing/sight { Sight }
-import ./trip { Action }
 
 fn flow_shown(sight: Sight) -> Int? { sight.gauge_rows()[0].cut_text(" m³/s").0.to_int() }
 
@@ -72,7 +71,7 @@ test "a time on a later day is whole, and clear of the next line's text" {
     (1000, " to 00:16+1000d  to 00:20+1000d   Waves: flip   "),
   )
   var player = on_river(1)
-  for _ in 0..160 + 288 * (days - 1) { player.app.trip.act(:wait) }
+  player.wait(160 + 288 * (days - 1))
   sight = player.press("dus")
   expect sight.is_at(if days == 1 { "22:13" } else { "22:13+{days - 1}d" })
     and flow_shown(sight) == 113
@@ -102,21 +101,15 @@ fn minutes_until(sight: Sight, text: Str) -> Int? {
   none
 }
 
-type Carries = Int where 0 <= it <= 11
-type Waits = Int where 0 <= it <= 40
-
 test "on any river, a run is clean however long I wait, up to the time that I was shown" (
   number: Int,
   carries: Carries,
   waits: Waits,
 ) {
   var player = on_river(number)
-  for _ in 0..carries {
-    for action in [Action.carry, :paddle_on] { player.app.trip.act(action) }
-  }
-
+  player.carry(carries)
   _ = player.press(each("s", "sd", "sdu"))
-  for _ in 0..waits { player.app.trip.act(:wait) }
+  player.wait(waits)
 
   sight = player.press("")
   for side in Side.all {

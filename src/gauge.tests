@@ -1,9 +1,8 @@
 // Reads both views of the water on every screen of whole trips.
 import ./testing/guides { on_the_way, trip_count }
-import ./testing/player { Player, on_river }
+import ./testing/player { Player, Waits, on_river }
 import ./testing/sight { Sight, gauge_left, gauge_width }
 import ./testing/water_model { openings, whole_flow }
-import ./trip { Action }
 
 // A plain model of a surge's end, if the second crest is a surge at the raft's place.
 fn surge_end(trip: Trip) -> Int? {
@@ -299,19 +298,17 @@ fn expect_the_timetable_comes_true(sight: Sight) {
   expect flows[crests[1]..drops[1] + 1].all(flow => flow >= lower)
 }
 
-type Waits = Int where 0 <= it <= 50
-
 // The later the call, the farther down the river its surge begins, and the latest make none.
 test "on any river, and at each rapid, the water that the timetable promises comes" (
   number: Int,
   waits: Waits,
 ) {
   var player = on_river(number)
-  for _ in 0..waits { player.app.trip.act(:wait) }
+  player.wait(waits)
   player.app.trip.act(:call_dam)
   while player.app.trip.stage is not :finished {
     expect_the_timetable_comes_true(player.press(""))
-    for action in [Action.carry, :paddle_on] { player.app.trip.act(action) }
+    player.carry(1)
   }
 }
 

@@ -2,6 +2,7 @@
 // right.
 import ./app { App }
 import ./testing/guides { on_the_way, trip_count }
+import ./testing/keys { MoveKey }
 import ./testing/player { Player }
 import ./testing/water_model { openings }
 
@@ -73,30 +74,13 @@ test "the minutes, the time and the water that each row foretells all come true"
   }
 }
 
-// The keys in README.md, and the row of the menu that each belongs to.
-const keys: List<(Text, Text)> = [
-  ("l", "l m r "),
-  ("m", "l m r "),
-  ("r", "l m r "),
-  ("\x1b[D", "l m r "),
-  ("\x1b[A", "l m r "),
-  ("\x1b[C", "l m r "),
-  ("s", "s "),
-  ("c", "c "),
-  ("w", "w "),
-  ("u", "u "),
-  ("d", "d "),
-  (" ", "Space "),
-  ("\r", "Space "),
-]
-
 test "all the way down, a key makes one move at its row's cost, or none if it has no row" {
   for sight in on_the_way(each(3, 15, 27, 39, 43, 51)) {
-    for (key, label) in keys {
+    for key in MoveKey.all {
       var player = Player.new(App { trip: sight.trip })
-      _ = player.press(key)
+      _ = player.press(key.typed)
       later = player.app.trip
-      row = sight.menu_rows().first_where(row => row.starts_with(label)) else {
+      row = sight.menu_rows().first_where(row => row.starts_with("{key.label} ")) else {
         expect later == sight.trip
         continue
       }
@@ -110,7 +94,8 @@ test "all the way down, a key makes one move at its row's cost, or none if it ha
 test "other keys, the briefing, a resize and the real clock leave the trip as it is" {
   var others = "\t\x7f\x1b[B"
   for char in u8('!')..=u8('~') {
-    if not "lmrscwudq?".has(char) { others.push_char(Char(char)) }
+    is_move = MoveKey.all.any(key => key.typed.bytes == [char])
+    if not is_move and char is not 'q' | '?' { others.push(char) }
   }
 
   leave_briefing = each(" ", "\r", "\x1b")

@@ -2,9 +2,9 @@
 // own, which read it all through whole trips.
 import ./rapid { Side }
 import ./testing/guides { trip_count, whole_trip }
-import ./testing/player { Player, on_river, on_sample_river }
+import ./testing/keys { MoveKey, key_for }
+import ./testing/player { Carries, Player, Waits, on_river, on_sample_river }
 import ./testing/sight { Sight }
-import ./trip { Action }
 
 // The minutes in the menu's row for these keys.
 fn minutes_shown(screen: Sight, keys: Str) -> Int? {
@@ -32,17 +32,8 @@ test "the menu shows each action's minutes, and the water that it leads to" {
 }
 
 test "the letters and the arrows run the lines that they name" {
-  (keys, side) = each(
-    ("l", Side.left),
-    ("m", :middle),
-    ("r", :right),
-    ("\x1b[D", :left),
-    ("\x1b[A", :middle),
-    ("\x1b[C", :right),
-  )
-  var player = on_sample_river()
-  _ = player.press(keys)
-  expect player.app.trip.log.map(step => step.action) == [:run(side)]
+  key = each(MoveKey.l, :m, :r, :left, :up, :right)
+  expect on_sample_river().press(key.typed).trip.log.map(step => step.action) == key.moves
 }
 
 test "one press of Space recovers, and doesn't also paddle on" {
@@ -51,26 +42,14 @@ test "one press of Space recovers, and doesn't also paddle on" {
   expect player.app.trip.stage == :below
 }
 
-table Press | key: Str | row: Str {
-  left      | "l"      | "l m r"
-  middle    | "m"      | "l m r"
-  right     | "r"      | "l m r"
-  scout     | "s"      | "s"
-  carry     | "c"      | "c"
-  wait      | "w"      | "w"
-  until     | "u"      | "u"
-  call      | "d"      | "d"
-  space     | " "      | "Space"
-}
-
 test "a key costs the minutes on the screen, or nothing if it isn't there" (
   number: Int,
-  presses: List<Press>,
+  presses: List<MoveKey>,
 ) {
   var player = on_river(number), screen = player.press("")
   for press in presses {
-    expected = player.app.trip.minute + (minutes_shown(screen, press.row) else 0)
-    screen = player.press(press.key)
+    expected = player.app.trip.minute + (minutes_shown(screen, press.label) else 0)
+    screen = player.press(press.typed)
     expect player.app.trip.minute == expected and screen.contains(look.clock(expected))
   }
 }
@@ -97,7 +76,7 @@ test "every screen fits, under a title bar with the river, the time and the scor
 
 test "the widest river number and a wait of months still leave the title and the costs whole" {
   var player = on_river(Int.min_value())
-  for _ in 0..30_000 { player.app.trip.act(:wait) }
+  player.wait(30_000)
   screen = player.press("c")
   expect screen.contains(
     "River -9223372036854775808   {look.clock(player.app.trip.minute)}   Score 0"
@@ -108,7 +87,7 @@ test "the widest river number and a wait of months still leave the title and the
 
 test "a call that's made months late still leaves every time and flow whole" {
   var player = on_river(Int.min_value())
-  for _ in 0..30_000 { player.app.trip.act(:wait) }
+  player.wait(30_000)
   for key in "wdu{"wwww".repeat(5)}c c ".chars {
     screen = player.press("{key}")
     expect screen.contains("+104d") and not screen.contains("…")
@@ -173,9 +152,6 @@ table result_promised(hazard: Str) -> Str {
   else            => "something that no card says"
 }
 
-type Waits = Int where 0 <= it <= 40
-type Carries = Int where 0 <= it <= 11
-
 test "what a scouted card says of a line is what happens" (
   number: Int,
   carries: Carries,
@@ -183,16 +159,13 @@ test "what a scouted card says of a line is what happens" (
 ) {
   side = each(Side.all)
   var player = on_river(number)
-  for _ in 0..carries {
-    for action in [Action.carry, :paddle_on] { player.app.trip.act(action) }
-  }
-
+  player.carry(carries)
   _ = player.press(each("s", "sdu"))
-  for _ in 0..waits { player.app.trip.act(:wait) }
+  player.wait(waits)
 
   status = player.press("").lane(side).status
   without_time = status.words().filter(word => not word[0].is_digit()).join(" ")
-  expect player.press(side.name[..1]).contains(result_promised(without_time))
+  expect player.press(key_for(:run(side))).contains(result_promised(without_time))
 }
 
 test "the gauge gives the flow here, and when it will change" {
@@ -235,7 +208,7 @@ test "the trip ends with a score and a chart" {
 
 test "a trip of many days still charts the water and the raft at every place" {
   var player = on_river(1)
-  for _ in 0..20_000 { player.app.trip.act(:wait) }
+  player.wait(20_000)
   screen = player.press("c ".repeat(12))
   places = screen.rows.filter(line => line.contains("│"))
   expect places.size == 14 and places[1..].all(line => line.count("○") == 1)
@@ -245,9 +218,9 @@ test "a trip of many days still charts the water and the raft at every place" {
 
 test "any trip can be finished, and the same keys give the same chart" (
   number: Int,
-  presses: List<Press>,
+  presses: List<MoveKey>,
 ) {
-  keys = presses.map(press => "{press.key}").join("") + "c  ".repeat(12)
+  keys = presses.map(press => "{press.typed}").join("") + "c  ".repeat(12)
   var player = on_river(number)
   ending = player.press(keys)
   expect ending.contains("Final score") and not ending.contains("…")

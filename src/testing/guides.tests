@@ -4,6 +4,7 @@ import ../dam { Trend }
 import ../rapid { Outcome, Side }
 import ../trip { Action, Stage, Trip }
 import ../water { Phase }
+import ./keys { key_for }
 import ./player { on_river }
 import ./sight { Sight }
 
@@ -72,18 +73,6 @@ fn choose(trip: Trip, edit rng: Rng, skill: Int, is_hurried: Bool) -> Action {
   if rng.below(15) == 0 { return :carry }
   if clean is some(side) and rng.below(10) <= skill { return :run(side) }
   :run(Side.all[rng.below(3)])
-}
-
-table key_for(action: Action) -> Str {
-  :run(:left)            => "l"
-  :run(:middle)          => "m"
-  :run(:right)           => "r"
-  :scout                 => "s"
-  :carry                 => "c"
-  :wait                  => "w"
-  :wait_for_water        => "u"
-  :call_dam              => "d"
-  :recover or :paddle_on => " "
 }
 
 // The screen's tests can only catch a lie on a screen that these trips reach.

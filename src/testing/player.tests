@@ -17,6 +17,24 @@ pub fn Player.press(edit self, keys: Str) -> Sight {
   Sight.new(@app.trip, text)
 }
 
+// How far a generated test goes before it looks. Fifty waits outlast the first release at the first
+// rapid, and eleven carries reach the last one.
+pub type Waits = Int where 0 <= it <= 50
+pub type Carries = Int where 0 <= it <= 11
+
+// This draws no screens on the way, so it's quick enough for a wait of months.
+pub fn Player.wait(edit self, times: Int) {
+  for _ in 0..times { @app.trip.act(:wait) }
+}
+
+// Carries around this many rapids, and paddles on from each. It draws no screens either.
+pub fn Player.carry(edit self, rapids: Int) {
+  for _ in 0..rapids {
+    @app.trip.act(:carry)
+    @app.trip.act(:paddle_on)
+  }
+}
+
 // The style of the one piece of the screen that has this text.
 pub fn Player.style_of(edit self, text: Str) -> Style {
   pieces = @render().runs().flat_map(row => row.filter(run => run.text.contains(text)))
