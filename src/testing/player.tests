@@ -51,3 +51,11 @@ fn Player.render(edit self) -> Frame {
 pub fn on_river(number: Int) -> Player { Player.new(App { ..App.new(number), is_briefing: false }) }
 
 pub fn on_sample_river() -> Player { Player.new(App { trip: sample_trip([]) }) }
+
+// River 1, after a call at 08:00 and this many carries.
+pub fn called_at_once(carries: Int) -> Player {
+  var player = on_river(1)
+  player.app.trip.act(:call_dam)
+  _ = player.press("c ".repeat(carries))
+  player
+}

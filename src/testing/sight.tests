@@ -103,3 +103,16 @@ pub fn Sight.menu_rows(self) -> List<Text> { written_rows(@rows[@border_row() + 
 fn written_rows(rows: [Text]) -> List<Text> {
   rows.filter(row => not row.is_blank()).map(row => squeezed(row))
 }
+
+// A bar's height in eighths of a cell. It has to stand on the bottom row, with no gaps.
+pub fn Sight.bar_height(self, column: Int, top: Int, rows: Int) -> Int {
+  var height = 0
+  for level in 0..rows {
+    cell = @cell(top + rows - 1 - level, column)
+    filled = if cell == ' ' { 0 } else { Int(cell) - Int('▁') + 1 }
+    expect 0 <= filled <= 8 and (filled == 0 or height == 8 * level)
+    height += filled
+  }
+
+  height
+}

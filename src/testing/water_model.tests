@@ -14,3 +14,12 @@ pub fn whole_flow(trip: Trip, place: Place, minute: Minute) -> Int {
   begun = openings(trip).filter(opens => opens <= minute)
   10 + begun.sum(opens => trip.river.release.flow_at(place, minute - opens) - 10)
 }
+
+// A surge's end, if the second crest is a surge at the raft's place.
+pub fn surge_end(trip: Trip) -> Int? {
+  [_, opens] = openings(trip) else return none
+  pulse = trip.pulse()
+  flows = List.filled_by(900, age => whole_flow(trip, trip.place(), opens + pulse.crests + age))
+  if flows[0] <= pulse.crest { return none }
+  opens + pulse.crests + (try flows.find_where(flow => flow <= pulse.crest))
+}
