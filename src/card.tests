@@ -1,6 +1,8 @@
-// Reads the card on every screen of whole trips. The wording is spelled out again here, so that a
-// slip in one of the card's tables shows.
+// The card, on the sample river and on every screen of whole trips. The wording is spelled out
+// again here, so that a slip in one of the card's tables shows.
 import ./testing/guides { on_the_way, trip_count }
+import ./testing/keys { key_for }
+import ./testing/player { Carries, Waits, on_river, on_sample_river }
 import ./testing/sight { Sight, range_row }
 import ./testing/water_model { whole_flow }
 
@@ -50,6 +52,44 @@ fn expect_lanes(sight: Sight, flow: Int) {
 
     expect lane.range == "needs {line.low}-{line.high}"
   }
+}
+
+test "an unscouted card gives hints, and keeps the lines hidden" {
+  screen = on_sample_river().press("")
+  expect screen.contains("Upper, rapid 1 of 2") and screen.contains("Class V, fearsome")
+  expect screen.contains("Bare boulders") and screen.contains("Nothing is breaking")
+  expect screen.contains("The right line is the rockiest")
+  expect screen.text.count("not scouted") == 3 and not screen.contains("needs")
+}
+
+test "a scouted card gives each line's hazard and range" {
+  screen = on_sample_river().press("s")
+  expect screen.contains("Class IV, hard")
+    and screen.contains("Some lurk")
+    and screen.contains("A roar")
+  expect screen.contains("Waves: flip    Clean to 08:22  Rocks: scrape")
+  expect screen.contains("needs 20-60     needs 50-100    needs 90-140")
+}
+
+test "green is clean, yellow is a nuisance and red is a wreck" {
+  (keys, text, color) = each(
+    ("s", "Clean", tui.Color.green),
+    ("s", "Rocks: scrape", :yellow),
+    ("sw", "Waves: swamp", :yellow),
+    ("s", "Waves: flip", :red),
+    ("sm", "Clean!", :green),
+    ("l", "Pinned!", :red),
+  )
+  var player = on_sample_river()
+  _ = player.press(keys)
+  expect player.style_of(text).color == color
+}
+
+test "the card says how the rapid was crossed" {
+  expect on_sample_river().press("sm").contains("Clean! +122 points")
+  expect on_sample_river().press("sm").contains("You ran the middle line on 82 m³/s")
+  expect on_sample_river().press("sl").contains("Flipped! -50 points")
+  expect on_sample_river().press("c").contains("Carried. 0 points")
 }
 
 test "the card names the rapid that the raft is at" {
@@ -131,4 +171,30 @@ test "below a rapid, the card shows the crossing as it was, whatever the water d
     expect Side.all.filter(side => sight.lane(side).picture[2].contains("(=o=)")) == [run.side]
     expect_lanes(sight, run.flow)
   }
+}
+
+table result_promised(hazard: Str) -> Str {
+  "Clean to"      => "Clean!"
+  "OK to"         => "Clean!"
+  "Rocks: scrape" => "Scraped!"
+  "Rocks: pin"    => "Pinned!"
+  "Waves: swamp"  => "Swamped!"
+  "Waves: flip"   => "Flipped!"
+  else            => "something that no card says"
+}
+
+test "what a scouted card says of a line is what happens" (
+  number: Int,
+  carries: Carries,
+  waits: Waits,
+) {
+  side = each(Side.all)
+  var player = on_river(number)
+  player.carry(carries)
+  _ = player.press(each("s", "sdu"))
+  player.wait(waits)
+
+  status = player.press("").lane(side).status
+  without_time = status.words().filter(word => not word[0].is_digit()).join(" ")
+  expect player.press(key_for(:run(side))).contains(result_promised(without_time))
 }

@@ -1,7 +1,8 @@
-// Compares the chart at the end of whole trips with what was seen on the way down.
+// The take-out's score and chart. After whole trips they're compared with what was seen on the way
+// down, and the rest were worked out by hand.
 import ./app { App }
 import ./testing/guides { trip_count, whole_trip }
-import ./testing/player { Player, on_sample_river }
+import ./testing/player { Player, on_river, on_sample_river }
 import ./testing/samples { sample_trip }
 import ./testing/sight { Sight, squeezed }
 import ./testing/water_model { openings, whole_flow }
@@ -137,6 +138,42 @@ test "the results and the score are the ones that the cards gave on the way" {
       == " You called the dam at {look.clock(step.start)}, which cost 250 points."
     expect chart.rows[22].contains("reopened at {look.clock(openings(chart.trip)[1])} ")
   }
+}
+
+test "the trip ends with a score and a chart" {
+  screen = on_sample_river().press("sm wwwwwwwr ")
+  expect screen.contains("Final score 266: Hiker with a boat")
+  expect screen.contains("You took out at 09:45, having run 2 of 2 rapids clean and scouted 1.")
+  expect screen.contains(
+    "━●━ your stay, and when you passed   ─○─ on dry rocks   ░▒▓ low to high water"
+  )
+
+  // A column is 6 minutes. The raft is at Upper from minute 0 to 23, and runs it at 20. It's at
+  // Lower from 54 to 92, and runs it at 89. The water reaches them at 12 and 72.
+  expect screen.rows[5..11].join("\n") == """
+     Dam           │▒▓▓▓▓▓▓▓▓▓▓▓▓▓▓▓▓▓▓▓▓▓▓▓▓▓▒
+     Upper         │──━●▓▓▓▓▓▓▓▓▓▓▓▓▓▓▓▓▓▓▓▓▓▓▓▓▒░                     Clean   +122
+     Lower         │         ───━━●━▓▓▓▓▓▓▓▓▓▓▓▓▓▓▓▓▓▓▓▓▓▓▓▒▒░░        Clean   +144
+     Take-out      │                ░●▓▓▓▓▓▓▓▓▓▓▓▓▓▓▓▓▓▓▓▓▓▓▓▓▓▒▒▒░░
+                   └┬─────────┬─────────┬─────────┬─────────┬────────
+                    08:00     09:00     10:00     11:00     12:00
+    """
+}
+
+test "a trip of many days still charts the water and the raft at every place" {
+  var player = on_river(1)
+  player.wait(20_000)
+  screen = player.press("c ".repeat(12))
+  places = screen.rows.filter(line => line.contains("│"))
+  expect places.size == 14 and places[1..].all(line => line.count("○") == 1)
+  expect places[0].contains("│▓") and places[1].contains("│━─")
+  expect places[2..].all(line => line.contains("▒") or line.contains("▓"))
+}
+
+test "the results have the colors that their cards had" {
+  var player = on_sample_river()
+  _ = player.press("sm l  ")
+  expect player.style_of("Clean ").color == :green and player.style_of("Pinned").color == :red
 }
 
 test "the chart tells a raft that outran the water from one that waited for it" {

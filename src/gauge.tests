@@ -1,7 +1,7 @@
 // The gauge's reading of the flow and its trend, and the forecast's bars.
 import ./testing/bar_model { height_for, with_scale }
 import ./testing/guides { on_the_way, trip_count }
-import ./testing/player { called_at_once, on_river }
+import ./testing/player { called_at_once, on_river, on_sample_river }
 import ./testing/sight { gauge_left, gauge_width }
 import ./testing/water_model { openings, surge_end, whole_flow }
 
@@ -20,6 +20,15 @@ fn trend_for(trip: Trip) -> Str {
     (3, 2) if trip.minute > opens + pulse.crests => "falling"
     (_, second) => words[second]
   }
+}
+
+test "the gauge gives the flow here, as a release comes and goes" {
+  screen = on_sample_river().press("")
+  expect screen.contains("Water at km 1.0") and screen.contains("10 m³/s, not here yet")
+  expect on_sample_river().press("s").contains("82 m³/s, rising")
+  expect on_sample_river().press("sw").contains("109 m³/s, at the crest")
+  expect on_sample_river().press("w".repeat(34)).contains("52 m³/s, falling")
+  expect on_sample_river().press("w".repeat(36)).contains("10 m³/s, left behind")
 }
 
 test "the gauge gives the flow at the raft, and which way it's going" {

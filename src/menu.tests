@@ -1,10 +1,27 @@
-// Reads the menu on every screen of whole trips, and then does what it offers, to see if it was
-// right.
+// What the menu offers, whether that comes true, and which key makes which move.
 import ./app { App }
 import ./testing/guides { on_the_way, trip_count }
 import ./testing/keys { MoveKey }
-import ./testing/player { Player }
+import ./testing/player { Player, on_river, on_sample_river }
 import ./testing/water_model { openings }
+
+test "the menu shows each action's minutes, and the water that it leads to" {
+  screen = on_sample_river().press("")
+  expect screen.contains("l m r  Run left, middle or right   3 min   on the 10 m³/s here now")
+  expect screen.contains(
+    "s      Scout the three lines      20 min   until 08:20, with 82 m³/s here"
+  )
+  expect screen.contains(
+    "c      Carry around it            40 min   until 08:40, with 109 m³/s here"
+  )
+  expect screen.contains(
+    "w      Wait in the eddy            5 min   until 08:05, with 10 m³/s here"
+  )
+  expect on_sample_river()
+    .press("sm")
+    .contains("Paddle to Lower            31 min   until 08:54, with 10 m³/s there")
+  expect on_sample_river().press("m").contains("Space  Haul the raft free         45 min")
+}
 
 fn after(take trip: Trip, action: Action) -> Trip {
   trip.act(action)
@@ -68,9 +85,33 @@ fn rows_in_hindsight(trip: Trip) -> List<Text> {
   ["Space {chore} {in_hindsight(trip, :recover)}"]
 }
 
+// This reads the menu on every screen of whole trips, and then does what it offers.
 test "the minutes, the time and the water that each row foretells all come true" {
   for sight in on_the_way(each(0..trip_count)) {
     expect sight.menu_rows() == rows_in_hindsight(sight.trip)
+  }
+}
+
+test "the letters and the arrows run the lines that they name" {
+  key = each(MoveKey.l, :m, :r, :left, :up, :right)
+  expect on_sample_river().press(key.typed).trip.log.map(step => step.action) == key.moves
+}
+
+test "one press of Space recovers, and doesn't also paddle on" {
+  var player = on_sample_river()
+  _ = player.press(each("m ", "m\r"))
+  expect player.app.trip.stage == :below
+}
+
+test "a key costs the minutes on the screen, or nothing if it isn't there" (
+  number: Int,
+  presses: List<MoveKey>,
+) {
+  var player = on_river(number), screen = player.press("")
+  for press in presses {
+    expected = player.app.trip.minute + (screen.minutes_shown(press.label) else 0)
+    screen = player.press(press.typed)
+    expect player.app.trip.minute == expected and screen.contains(look.clock(expected))
   }
 }
 

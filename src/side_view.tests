@@ -1,9 +1,16 @@
 // The river from the side: its water, and the marks under it.
 import ./testing/bar_model { height_for, with_scale }
 import ./testing/guides { trip_count }
-import ./testing/player { on_river }
+import ./testing/player { on_river, on_sample_river }
 import ./trip { Trip }
 import ./water { Place }
+
+test "the side view shows a raft that has outrun the water" {
+  rows = on_sample_river().press("sm ").grid
+  raft = rows[4].find('▲') else panic("the raft isn't drawn")
+  expect raft == 4 + 71 * 60 / 80
+  expect rows[3][raft] == '▂' and rows[3][raft / 2] == '█' and rows[1][4] == '█'
+}
 
 // The side view has the dam in column 4, and the take-out 71 columns to its right.
 fn column_of(trip: Trip, place: Place) -> Int { 4 + 71 * place / trip.river.take_out }

@@ -1,9 +1,21 @@
 // The timetable under the forecast, with one release and with two.
 import ./look
 import ./testing/guides { on_the_way, trip_count }
-import ./testing/player { Waits, called_at_once, on_river }
+import ./testing/player { Waits, called_at_once, on_river, on_sample_river }
 import ./testing/sight { Sight }
 import ./testing/water_model { openings, surge_end, whole_flow }
+
+test "the timetable says when the flow here will change" {
+  screen = on_sample_river().press("")
+  expect screen.contains("08:12  Arrives") and screen.contains("08:23  Crests at 109")
+  expect screen.contains("10:42  Starts to drop") and screen.contains("10:56  Gone")
+}
+
+test "the timetable dims what has passed" {
+  var player = on_sample_river()
+  _ = player.press("s")
+  expect player.style_of("Arrives").dim and not player.style_of("Crests at").dim
+}
 
 test "the timetable is for the raft's place" {
   for sight in on_the_way(each(0..trip_count)) {

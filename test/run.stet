@@ -1,7 +1,7 @@
 // Types into the built program, PROGRAM, on a terminal of its own, and checks what it draws.
 //
 // It plays one trip from the briefing to the chart, and another that calls the dam. Whole screens
-// are tested in src/view.tests.
+// are tested in the .tests files in src.
 import exec
 import net
 import settings

@@ -100,6 +100,13 @@ pub fn Sight.timetable_rows(self) -> List<Text> {
 
 pub fn Sight.menu_rows(self) -> List<Text> { written_rows(@rows[@border_row() + 1..]) }
 
+// The minutes in the menu's row for these keys.
+pub fn Sight.minutes_shown(self, keys: Str) -> Int? {
+  row = try @rows.first_where(row => row.starts_with(" {keys}  ") and row.contains(" min "))
+  (before, _) = row.cut_text(" min ")
+  (try before.words().last()).to_int()
+}
+
 fn written_rows(rows: [Text]) -> List<Text> {
   rows.filter(row => not row.is_blank()).map(row => squeezed(row))
 }
