@@ -2,7 +2,8 @@
 // again here, so that a slip in one of the card's tables shows.
 import ./testing/guides { on_the_way, trip_count }
 import ./testing/keys { key_for }
-import ./testing/player { Carries, Waits, on_river, on_sample_river }
+import ./testing/player { Carries, Waits, called_at_once, on_river, on_sample_river }
+import ./testing/samples { into_the_surge, left_behind }
 import ./testing/sight { Sight, range_row }
 import ./testing/water_model { whole_flow }
 
@@ -90,6 +91,26 @@ test "the card says how the rapid was crossed" {
   expect on_sample_river().press("sm").contains("You ran the middle line on 82 m³/s")
   expect on_sample_river().press("sl").contains("Flipped! -50 points")
   expect on_sample_river().press("c").contains("Carried. 0 points")
+}
+
+test "a clean run scores the whole flow, on a second release or in a surge" {
+  (keys, points, total) = each(("{left_behind}duwwwm", 143, -107), ("{into_the_surge}l", 188, -62))
+  run = on_river(1).press(keys)
+  expect run.says("Clean! +{points} points") and run.says("Score {total}")
+}
+
+test "a surge flips the line that was clean at the crest, as the report says" {
+  var player = called_at_once(4)
+  scouted = player.press("s")
+  expect scouted.ranges() == ["needs 79-143", "needs 55-113", "needs 29-82"]
+  expect scouted.statuses() == ["Clean to 13:25", "Clean to 13:14", "Waves: flip"]
+
+  surge = player.press("uwwww")
+  expect surge.says("Class V,")
+  expect surge.statuses() == ["Clean to 13:25", "Waves: flip", "Waves: flip"]
+
+  run = player.press("m")
+  expect run.says("Flipped!") and run.says("Score -300")
 }
 
 test "the card names the rapid that the raft is at" {

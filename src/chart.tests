@@ -2,7 +2,7 @@
 // down, and the rest were worked out by hand.
 import ./app { App }
 import ./testing/guides { trip_count, whole_trip }
-import ./testing/player { Player, on_river, on_sample_river }
+import ./testing/player { Player, called_at_once, on_river, on_sample_river }
 import ./testing/samples { sample_trip }
 import ./testing/sight { Sight, squeezed }
 import ./testing/water_model { openings, whole_flow }
@@ -221,4 +221,19 @@ test "the take-out shows the call, the reopening and both releases" {
                     08:00       10:00       12:00       14:00       16:00
     """
   expect rows[22] == "  ▼  the gates reopened at 10:40   █ a surge, higher than either crest"
+}
+
+test "a call at the put-in costs its points, and doubles the dam's water" {
+  ending = called_at_once(12).press("")
+  expect ending.says("Final score -250: Driftwood You took out at 20:39")
+  expect ending.says("You called the dam at 08:00, which cost 250 points.")
+
+  // A column is 18 minutes, so the dam has water in 18 of them, where one release would fill 9.
+  expect ending.says("Dam │{"▓".repeat(18)} Called -250")
+}
+
+test "the gates are said to reopen as the call ends, but not before they have shut" {
+  (waits, reopens) = each((27, "10:40"), (28, "10:42"))
+  ending = on_river(1).press("u{"w".repeat(waits)}d" + "c ".repeat(12))
+  expect ending.contains("the gates reopened at {reopens}")
 }

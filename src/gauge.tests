@@ -2,6 +2,7 @@
 import ./testing/bar_model { height_for, with_scale }
 import ./testing/guides { on_the_way, trip_count }
 import ./testing/player { called_at_once, on_river, on_sample_river }
+import ./testing/samples { into_the_surge, left_behind }
 import ./testing/sight { gauge_left, gauge_width }
 import ./testing/water_model { openings, surge_end, whole_flow }
 
@@ -75,10 +76,25 @@ test "in the minute that either release arrives, the gauge says so" {
     ("u", "08:12", "10 m³/s, arriving"),
     ("uw", "08:17", "56 m³/s, rising"),
     ("duu", "10:52", "39 m³/s, arriving"),
-    ("u{"w".repeat(34)}d", "11:12", "10 m³/s, more to come"),
-    ("u{"w".repeat(34)}du", "11:24", "10 m³/s, arriving"),
+    ("{left_behind}d", "11:12", "10 m³/s, more to come"),
+    ("{left_behind}du", "11:24", "10 m³/s, arriving"),
   )
   var player = on_river(1)
   sight = player.press(keys)
   expect sight.is_at(time) and sight.gauge_rows()[0] == reading
+}
+
+test "a raft that was left behind can buy its water back" {
+  var player = on_river(1)
+  dry = player.press(left_behind)
+  expect dry.says("11:02 Score 0") and dry.says("10 m³/s, left behind")
+
+  wet = player.press("duwww")
+  expect wet.says("11:39 Score -250") and wet.says("113 m³/s, at the crest")
+}
+
+test "in a surge, the gauge gives the water of both releases" {
+  sight = on_river(1).press(into_the_surge)
+  expect sight.is_at("13:24") and sight.says("138 m³/s, rising")
+  expect sight.trip.river.release.flow_at(sight.trip.place(), sight.trip.minute) == 54
 }

@@ -2,7 +2,8 @@
 import ./app { App }
 import ./testing/guides { on_the_way, trip_count }
 import ./testing/keys { MoveKey }
-import ./testing/player { Player, on_river, on_sample_river }
+import ./testing/player { Player, called_at_once, on_river, on_sample_river }
+import ./testing/samples { into_the_surge }
 import ./testing/water_model { openings }
 
 test "the menu shows each action's minutes, and the water that it leads to" {
@@ -21,6 +22,60 @@ test "the menu shows each action's minutes, and the water that it leads to" {
     .press("sm")
     .contains("Paddle to Lower            31 min   until 08:54, with 10 m³/s there")
   expect on_sample_river().press("m").contains("Space  Haul the raft free         45 min")
+}
+
+// The keys do nothing, and the menu doesn't have them.
+fn expect_not_on_offer(edit player: Player, keys: Str) {
+  screen = player.press("")
+  expect player.press(keys) == screen
+  for key in keys.chars { expect not screen.contains("\n {key}  ") }
+}
+
+test "the menu offers u and d at the put-in, and u waits for the first release" {
+  var player = on_river(1)
+  menu = player.press("")
+  expect menu.says("d Call the dam, -250 points 10 min its water gets here at 10:52")
+  expect menu.says("u Wait until water arrives 12 min until 08:12, with 10 m³/s here")
+  expect player.press("u").says("08:12 Score 0")
+  expect_not_on_offer(edit player, "u")
+}
+
+test "after an early call, u waits for each release in turn" {
+  var player = on_river(1)
+  called = player.press("d")
+  expect called.says("08:10 Score -250") and called.trip.dam().reopens == 160
+  expect called.says("water arrives 2 min")
+  expect_not_on_offer(edit player, "d")
+
+  expect player.press("u").says("water arrives 160 min until 10:52, with 39 m³/s")
+  expect player.press("u").says("10:52 Score -250")
+  expect_not_on_offer(edit player, "u")
+}
+
+test "the wait for a call's water is longer if the gates have yet to shut" {
+  (waits, now, minutes) = each((27, "10:37", 15), (28, "10:42", 12), (34, "11:12", 12))
+  screen = on_river(1).press("u{"w".repeat(waits)}d")
+  expect screen.says("{now} Score -250") and screen.says("water arrives {minutes} min")
+}
+
+test "neither u nor d works in trouble or below a rapid" {
+  var player = on_river(1)
+  pinned = player.press("m")
+  expect pinned.says("08:03 Score") and pinned.says("Pinned!")
+  expect_not_on_offer(edit player, "du")
+  expect player.press(" ").says("08:48 Score")
+  expect_not_on_offer(edit player, "du")
+}
+
+test "the menu counts both releases, on the way into a surge and out of it" {
+  expect called_at_once(4).press("s").says("water arrives 17 min until 13:04, with 86 m³/s")
+
+  var player = on_river(1)
+  run = player.press("{into_the_surge}l")
+  expect run.says("Paddle to Lost Paddle 19 min until 13:47, with 99 m³/s there")
+
+  next = player.press(" ")
+  expect next.says("13:47 Score -62") and next.says("│ 99 m³/s, ")
 }
 
 fn after(take trip: Trip, action: Action) -> Trip {

@@ -50,15 +50,17 @@ test "the timetable is for the raft's place" {
 }
 
 test "after a call, the timetable has a column for each release, and dims what has passed" {
-  var player = called_at_once(0)
-  sight = player.press("uw")
-  expect sight.gauge_rows()[7..12] == [
+  var player = on_river(1)
+  rows = player.press("d").gauge_rows()[7..12]
+  expect rows == [
     "Arrives 08:12 10:52",
     "Crests  08:23 11:03",
     "m³/s   113   113",
     "Drops   10:42 13:22",
     "Gone    10:56 13:36",
   ]
+
+  expect player.press("uw").gauge_rows()[7..12] == rows
   expect player.style_of("08:12").dim and not player.style_of("13:22").dim
 }
 

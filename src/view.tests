@@ -2,7 +2,7 @@
 // the screen has tests of its own.
 import ./testing/guides { trip_count, whole_trip }
 import ./testing/keys { MoveKey }
-import ./testing/player { Player, on_river, on_sample_river }
+import ./testing/player { Player, called_at_once, on_river, on_sample_river }
 
 test "a terminal that's too small takes no moves until it's larger" {
   var player = on_sample_river()
@@ -87,4 +87,17 @@ test "a starts the same river afresh, and n another one" {
   }
 
   expect numbers.size > 1
+}
+
+test "the next trip begins without the last one's call" {
+  var player = called_at_once(12)
+  key = each("a", "n")
+  fresh = player.press(key)
+  expect fresh.says("08:00 Score 0") and fresh.says("d Call the dam")
+  expect fresh.says("08:12 Arrives") and fresh.trip.dam().reopens is none
+  if key == "n" { return }
+
+  again = player.press("c ".repeat(12))
+  expect again.says("Final score 0: Hiker with a boat You took out at 23:07")
+  expect not again.says("Called") and not again.says("▼")
 }

@@ -55,7 +55,6 @@ pub fn on_sample_river() -> Player { Player.new(App { trip: sample_trip([]) }) }
 // River 1, after a call at 08:00 and this many carries.
 pub fn called_at_once(carries: Int) -> Player {
   var player = on_river(1)
-  player.app.trip.act(:call_dam)
-  _ = player.press("c ".repeat(carries))
+  _ = player.press("d" + "c ".repeat(carries))
   player
 }

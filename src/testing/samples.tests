@@ -1,4 +1,5 @@
-// A short river with round numbers, for tests whose answers are worked out by hand.
+// For tests whose answers are worked out by hand: a short river with round numbers, and the keys
+// that lead to a few moments on river 1.
 import ../rapid { Line, Rapid }
 import ../river { River }
 import ../trip { Action, Trip }
@@ -31,3 +32,9 @@ pub fn sample_trip(actions: [Action]) -> Trip {
   for action in actions { trip.act(action) }
   trip
 }
+
+// On river 1, these keys lead to 11:02 at the first rapid, where the water has gone.
+pub const left_behind = "u" + "w".repeat(34)
+
+// These call at once, and lead to 13:24 at Devil's Elbow, which is scouted and rising to a surge.
+pub const into_the_surge = "dc c c c suwwww"
