@@ -3,7 +3,7 @@
 import ./testing/guides { on_the_way, trip_count }
 import ./testing/keys { key_for }
 import ./testing/player { Carries, Player, Waits, called_at_once, on_river, on_sample_river }
-import ./testing/samples { into_the_surge, left_behind }
+import ./testing/samples { into_the_surge, left_behind, past_the_peak }
 import ./testing/sight { Sight, range_row }
 import ./testing/water_model { whole_flow }
 
@@ -308,6 +308,11 @@ test "a line that a rise or a surge will swamp is clean only until then" {
   expect in_time.press("w".repeat(waits - 1) + key).contains("Clean!")
   _ = player.press("w".repeat(waits) + key)
   expect player.app.trip.stage is :in_trouble(:swamped | :flipped)
+}
+
+test "a line that a surge's peak has topped has a new time a minute later" {
+  expect on_river(1).press(past_the_peak).statuses()
+    == ["Clean to 15:48", "Waves: flip", "Waves: flip"]
 }
 
 // How far off the time at the end of this text is.

@@ -3,7 +3,7 @@
 import ./app { App }
 import ./testing/guides { trip_count, whole_trip }
 import ./testing/player { Player, called_at_once, on_river, on_sample_river }
-import ./testing/samples { sample_trip }
+import ./testing/samples { sample_trip, to_the_last_rapid }
 import ./testing/sight { Sight, squeezed }
 import ./testing/water_model { openings, whole_flow }
 
@@ -236,4 +236,19 @@ test "the gates are said to reopen as the call ends, but not before they have sh
   (waits, reopens) = each((27, "10:40"), (28, "10:42"))
   ending = on_river(1).press("u{"w".repeat(waits)}d" + "c ".repeat(12))
   expect ending.contains("the gates reopened at {reopens}")
+}
+
+test "a guide who never scouts can run all twelve rapids clean" {
+  ending = on_river(1).press("uwm uwl uwl uwwl uwr uwwm wl uwwl wwr m wwm wr ")
+  expect ending.contains("Final score 1006: Guide")
+  expect ending.contains("You took out at 14:46, having run 12 of 12 rapids clean and scouted 0.")
+  for (name, points) in [("Maytag", "+86"), ("Tax Collector", "+84")] {
+    expect ending.rows.any(row => row.starts_with(" {name} ") and row.ends_with(" {points}"))
+  }
+}
+
+test "a trip that waits overnight for its call ends on the next day" {
+  ending = on_river(1).press("{to_the_last_rapid}duc ")
+  expect ending.contains("Final score -250") and ending.contains("You took out at 04:50+1d")
+  expect ending.contains("the gates reopened at 21:39")
 }

@@ -2,7 +2,7 @@
 import ./testing/bar_model { height_for, with_scale }
 import ./testing/guides { on_the_way, trip_count }
 import ./testing/player { called_at_once, on_river, on_sample_river }
-import ./testing/samples { into_the_surge, left_behind }
+import ./testing/samples { into_the_surge, left_behind, past_the_peak, to_the_last_rapid }
 import ./testing/sight { gauge_left, gauge_width }
 import ./testing/water_model { openings, surge_end, whole_flow }
 
@@ -78,6 +78,8 @@ test "in the minute that either release arrives, the gauge says so" {
     ("duu", "10:52", "39 m³/s, arriving"),
     ("{left_behind}d", "11:12", "10 m³/s, more to come"),
     ("{left_behind}du", "11:24", "10 m³/s, arriving"),
+    ("{to_the_last_rapid}d", "21:39", "10 m³/s, more to come"),
+    ("{to_the_last_rapid}du", "03:46+1d", "10 m³/s, arriving"),
   )
   var player = on_river(1)
   sight = player.press(keys)
@@ -97,4 +99,9 @@ test "in a surge, the gauge gives the water of both releases" {
   sight = on_river(1).press(into_the_surge)
   expect sight.is_at("13:24") and sight.says("138 m³/s, rising")
   expect sight.trip.river.release.flow_at(sight.trip.place(), sight.trip.minute) == 54
+}
+
+test "a minute past a surge's peak, the river is falling" {
+  sight = on_river(1).press(past_the_peak)
+  expect sight.is_at("13:27") and sight.gauge_rows()[0] == "143 m³/s, falling"
 }

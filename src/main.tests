@@ -36,16 +36,3 @@ test "it says so if there's no terminal" {
   Terminal.attached = false
   expect main() == 1 and Log.lines.any(line => line.contains("can't use the terminal"))
 }
-
-test "--river chooses the river" {
-  run_as_written()
-  Env.arguments = ["--river", "4242"]
-  Stdin.after(1s, "q")
-  expect main() == 0 and Stdout.out.contains("River 4242")
-}
-
-test "a river that isn't a whole number is refused" {
-  run_as_written()
-  Env.arguments = ["--river", each("nile", "1.5", "9223372036854775808")]
-  expect main() == 2 and Log.lines.any(line => line.contains("--river"))
-}

@@ -3,7 +3,7 @@ import ./app { App }
 import ./testing/guides { on_the_way, trip_count }
 import ./testing/keys { MoveKey }
 import ./testing/player { Player, called_at_once, on_river, on_sample_river }
-import ./testing/samples { into_the_surge }
+import ./testing/samples { into_the_surge, to_the_last_rapid }
 import ./testing/water_model { openings }
 
 test "the menu shows each action's minutes, and the water that it leads to" {
@@ -56,6 +56,21 @@ test "the wait for a call's water is longer if the gates have yet to shut" {
   (waits, now, minutes) = each((27, "10:37", 15), (28, "10:42", 12), (34, "11:12", 12))
   screen = on_river(1).press("u{"w".repeat(waits)}d")
   expect screen.says("{now} Score -250") and screen.says("water arrives {minutes} min")
+}
+
+test "a call from the last rapid brings its water on the next day" {
+  var player = on_river(1)
+  late = player.press(to_the_last_rapid)
+  expect late.is_at("21:29") and late.panel_titles().contains("Tax Collector")
+  expect late.says("d Call the dam, -250 points 10 min its water gets here at 03:46+1d")
+  expect player.press("d").minutes_shown("u") == 367
+}
+
+test "a sixth row of the menu comes out of the card" {
+  // The border is on the screen's 18th row, and then on its 19th.
+  (keys, rows, border) = each(("", 6, 17), ("u", 5, 18))
+  sight = on_river(1).press(keys)
+  expect sight.menu_rows().size == rows and sight.border_row() == border
 }
 
 test "neither u nor d works in trouble or below a rapid" {

@@ -2,6 +2,7 @@
 import ./look
 import ./testing/guides { on_the_way, trip_count }
 import ./testing/player { Waits, called_at_once, on_river, on_sample_river }
+import ./testing/samples { to_the_last_rapid }
 import ./testing/sight { Sight }
 import ./testing/water_model { openings, surge_end, whole_flow }
 
@@ -15,6 +16,13 @@ test "the timetable dims what has passed" {
   var player = on_sample_river()
   _ = player.press("s")
   expect player.style_of("Arrives").dim and not player.style_of("Crests at").dim
+}
+
+test "a blank row parts the timetable from the hours, unless the menu needs it" {
+  var player = on_river(1)
+  hours = "now   +1h   +2h   +3h"
+  expect player.press("").gauge_rows()[6..8] == [hours, "08:12  Arrives"]
+  expect player.press("u").gauge_rows()[6..9] == [hours, "", "08:12  Arrives"]
 }
 
 test "the timetable is for the raft's place" {
@@ -62,6 +70,10 @@ test "after a call, the timetable has a column for each release, and dims what h
 
   expect player.press("uw").gauge_rows()[7..12] == rows
   expect player.style_of("08:12").dim and not player.style_of("13:22").dim
+}
+
+test "the second column has room for a time on the next day" {
+  expect on_river(1).press("{to_the_last_rapid}d").timetable_rows()[0] == "Arrives 14:07 03:46+1d"
 }
 
 test "the timetable says when a surge is over" {

@@ -13,6 +13,17 @@ test "a terminal that's too small takes no moves until it's larger" {
   expect player.press("w").contains("08:05   Score 0")
 }
 
+test "a larger terminal has the screen in its middle" {
+  var player = on_river(1)
+  player.session.resize((101, 31))
+  title = " ".repeat(11) + "Ride the Dam Release"
+  expect player.press("").rows[3].starts_with(title)
+
+  asked = player.press("wq")
+  expect asked.rows[3].starts_with(title)
+  expect asked.rows[15].starts_with(" ".repeat(27) + "Quit this trip?")
+}
+
 test "every screen fits, under a title bar with the river, the time and the score" {
   number = each(0..trip_count)
   for sight in whole_trip(number) {
@@ -22,6 +33,14 @@ test "every screen fits, under a title bar with the river, the time and the scor
     expect sight.title_bar().contains("? help  q quit") == (sight.trip.stage is not :finished)
     expect sight.rows.size == 24 and not sight.rows.any(row => row.contains("…"))
   }
+}
+
+test "the game's name gives way to the keys on the river alone, even while q is asking" {
+  (keys, is_on_river) = each(("", true), ("wq", true), ("wq ?", false), ("wq ?q", false))
+  sight = on_river(Int.min_value()).press(keys)
+  expect sight.contains("Quit this trip?") == keys.ends_with("q")
+  expect sight.title_bar().contains("? help  q quit") == is_on_river
+  expect sight.title_bar().contains("Ride the Dam Release") == not is_on_river
 }
 
 test "the widest river number and a wait of months still leave the title and the costs whole" {

@@ -38,3 +38,9 @@ pub const left_behind = "u" + "w".repeat(34)
 
 // These call at once, and lead to 13:24 at Devil's Elbow, which is scouted and rising to a surge.
 pub const into_the_surge = "dc c c c suwwww"
+
+// These lead to 13:27 there, a minute past the surge's peak.
+pub const past_the_peak = "dc c c c s" + "w".repeat(8)
+
+// These carry all day, to 21:29 at the last rapid.
+pub const to_the_last_rapid = "c ".repeat(11)
