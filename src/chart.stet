@@ -65,8 +65,7 @@ fn draw_reopening(edit frame: Frame, trip: Trip) {
 
 // The minutes to a column, so that both the whole trip and all the water fit.
 fn scale(trip: Trip) -> Int {
-  gone = trip.dam().last_opens() + trip.river.release.pulse_at(trip.river.take_out).gone
-  last = max(trip.minute, gone)
+  last = max(trip.minute, trip.dam().last_at(trip.river.take_out).gone())
   (last + 1).ceil_div(plot_width)
 }
 

@@ -1,5 +1,28 @@
 // The releases that have been ordered, and the whole flow that they make together.
-import ./water { Flow, Minute, Phase, Place, Release, base_flow }
+import ./water { Flow, Minute, Phase, Place, Pulse, Release, base_flow }
+
+// How one release passes one place. The pulse counts from `opens`, and the methods give its times
+// on the trip's clock.
+pub data Passage { opens: Minute, pulse: Pulse }
+
+pub fn Passage.arrives(self) -> Minute { @opens + @pulse.arrives }
+
+pub fn Passage.crests(self) -> Minute { @opens + @pulse.crests }
+
+pub fn Passage.ebbs(self) -> Minute { @opens + @pulse.ebbs }
+
+pub fn Passage.gone(self) -> Minute { @opens + @pulse.gone }
+
+// What the pulse's own clock reads at this minute, which is negative until the gates open.
+//
+// Those sums can overflow for a call in the clock's last hours, but this can't. So the rules that
+// have to hold at every minute, such as that an action never panics, go by this and not by them.
+fn Passage.age(self, minute: Minute) -> Int { minute - @opens }
+
+// How long it is from this minute until the release arrives, if that's still to come.
+pub fn Passage.minutes_to_arrival(self, minute: Minute) -> Int? {
+  if @age(minute) < @pulse.arrives { @pulse.arrives - @age(minute) } else { none }
+}
 
 // The gates open at minute 0, and again at `reopens` if the guide has called. Both releases are
 // alike, so each passes a place as the same pulse, counted from its own opening.
@@ -22,19 +45,25 @@ pub fn Dam.flow_at(self, place: Place, minute: Minute) -> Flow {
 // The minute at which the gates open for the last release that has been ordered.
 pub fn Dam.last_opens(self) -> Minute { @reopens else 0 }
 
+pub fn Dam.first_at(self, place: Place) -> Passage {
+  Passage { opens: 0, pulse: @release.pulse_at(place) }
+}
+
+// Until the guide calls, the first release is also the last.
+pub fn Dam.last_at(self, place: Place) -> Passage {
+  Passage { opens: @last_opens(), pulse: @release.pulse_at(place) }
+}
+
 // The whole flow in the first minute of the last release's crest, which is the most that this place
 // ever has.
-pub fn Dam.highest_at(self, place: Place) -> Flow {
-  @flow_at(place, @last_opens() + @release.pulse_at(place).crests)
-}
+pub fn Dam.highest_at(self, place: Place) -> Flow { @flow_at(place, @last_at(place).crests()) }
 
 // The highest flow at a place from one minute to another, both included.
 pub fn Dam.highest_during(self, place: Place, first: Minute, last: Minute) -> Flow {
   // The river rises to the first crest, and to the last, and at other times it only falls or holds.
-  crests = @release.pulse_at(place).crests
   max(
-    @flow_at(place, crests.clamp(first, last)),
-    @flow_at(place, (@last_opens() + crests).clamp(first, last)),
+    @flow_at(place, @first_at(place).crests().clamp(first, last)),
+    @flow_at(place, @last_at(place).crests().clamp(first, last)),
   )
 }
 
@@ -61,7 +90,7 @@ pub fn Dam.surge_ends(self, place: Place) -> Minute? {
     }
   }
 
-  peak = @last_opens() + @release.pulse_at(place).crests
+  peak = @last_at(place).crests()
   var minute = peak
   while @is_surge(place, @flow_at(place, minute)) { minute += 1 }
 

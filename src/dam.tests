@@ -18,6 +18,15 @@ test "30 km down, the second front has caught the first tail, and their water ad
   expect flows == [86, 80, 106, 132, 86, 86, 10]
 }
 
+test "each release's times at a place are on the trip's clock" {
+  dam = Dam { release, reopens: 160 }
+  times = [dam.first_at(300), dam.last_at(300)].map(
+    passage => (passage.arrives(), passage.crests(), passage.ebbs(), passage.gone())
+  )
+  expect times == [(360, 400, 510, 640), (520, 560, 670, 800)]
+  expect Dam { release }.last_at(300) == dam.first_at(300)
+}
+
 test "two releases bring exactly twice the water of one" (
   any: Release,
   delay: Delay,
@@ -32,6 +41,8 @@ test "two releases bring exactly twice the water of one" (
 test "a release at the end of time changes nothing before it" {
   dam = Dam { release, reopens: Int.max_value() }
   expect dam.flow_at(0, 60) == 110 and dam.flow_at(0, Int.max_value()) == 10
+  expect dam.trend(10, 60) == :cresting and dam.trend(10, Int.max_value()) == :between
+  expect dam.last_at(10).minutes_to_arrival(Int.max_value()) == 12
 }
 
 test "the trend is the whole river's" {

@@ -1,5 +1,5 @@
 // A trip down a river: what the guide may do, what it costs and what comes of it.
-import ./dam { Dam }
+import ./dam { Dam, Passage }
 import ./rapid { Class, Line, Outcome, Rapid, Side }
 import ./river { River }
 import ./water { Flow, Minute, Place, Pulse, base_flow }
@@ -155,7 +155,7 @@ pub fn Trip.clean_to(self, side: Side) -> Minute? {
   if report.outcome != :clean { return none }
 
   dam = @dam()
-  for minute in @minute..dam.last_opens() + @pulse().gone {
+  for minute in @minute..dam.last_at(@place()).gone() {
     if report.line.outcome(dam.flow_at(@place(), minute + 1)) != :clean { return minute }
   }
 
@@ -199,7 +199,9 @@ fn paddle_minutes(distance: Place, flow: Flow) -> Int {
 }
 
 // When the water would arrive here, if the guide called now. The menu shows this.
-pub fn Trip.arrival_if_called(self) -> Minute { @reopening(@minute) + @pulse().arrives }
+pub fn Trip.arrival_if_called(self) -> Minute {
+  Passage { opens: @reopening(@minute), pulse: @pulse() }.arrives()
+}
 
 // How long it is until a release next arrives here, if one is still to come.
 fn Trip.minutes_to_water(self) -> Int? {
@@ -209,10 +211,8 @@ fn Trip.minutes_to_water(self) -> Int? {
     every sooner in 1..minutes { not @is_arrival(@minute + sooner) }
   }
 
-  arrives = @pulse().arrives
-  if @minute < arrives { return arrives - @minute }
-  since_reopening = @minute - (try @dam().reopens)
-  if since_reopening < arrives { arrives - since_reopening } else { none }
+  (first, last) = (@dam().first_at(@place()), @dam().last_at(@place()))
+  first.minutes_to_arrival(@minute) else last.minutes_to_arrival(@minute)
 }
 
 // Whether the first release, or one that has been called, arrives here at this minute.
