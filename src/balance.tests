@@ -3,7 +3,7 @@ import ./rapid { Side }
 import ./river { River }
 import ./score
 import ./trip { Action, Trip }
-import ./water { Phase }
+import ./water { Trend }
 
 // `hurrying` is like `reading_the_water`, but never waits for the crest.
 type Habit = carrying | guessing | always_scouting | hurrying | reading_the_water
@@ -56,17 +56,18 @@ test "reading the water beats doing the same thing at every rapid" {
   expect average_score(:guessing) > average_score(:carrying)
 }
 
-// Whether the raft ever reached a rapid, after the first, at this phase of the pulse.
-fn arrives_while(trip: Trip, phase: Phase) -> Bool {
+// Whether the raft ever reached a rapid, after the first, while the pulse had one of these trends.
+fn arrives_while(trip: Trip, trends: [Trend]) -> Bool {
   trip.log.any(step => {
     next = trip.river.rapids.get(step.stop + 1) else return false
     step.action is :paddle_on
-      and trip.river.release.pulse_at(next.place).phase(step.start + step.minutes) == phase
+      and trends.has(trip.river.release.pulse_at(next.place).trend(step.start + step.minutes))
   })
 }
 
 test "a hurried guide often outruns the water, and one who always scouts often loses it" {
-  outran = List.filled_by(200, number => arrives_while(play(:hurrying, number), :ahead))
-  lost = List.filled_by(200, number => arrives_while(play(:always_scouting, number), :behind))
+  outran =
+    List.filled_by(200, number => arrives_while(play(:hurrying, number), [:ahead, :arriving]))
+  lost = List.filled_by(200, number => arrives_while(play(:always_scouting, number), [:behind]))
   expect outran.count(did => did) >= 50 and lost.count(did => did) >= 50
 }

@@ -1,5 +1,5 @@
 // The releases that have been ordered, and the whole flow that they make together.
-import ./water { Flow, Minute, Phase, Place, Pulse, Release, base_flow }
+import ./water { Flow, Minute, Place, Pulse, Release, Trend, base_flow }
 
 // How one release passes one place. The pulse counts from `opens`, and the methods give its times
 // on the trip's clock.
@@ -18,6 +18,10 @@ pub fn Passage.gone(self) -> Minute { @opens + @pulse.gone }
 // Those sums can overflow for a call in the clock's last hours, but this can't. So the rules that
 // have to hold at every minute, such as that an action never panics, go by this and not by them.
 fn Passage.age(self, minute: Minute) -> Int { minute - @opens }
+
+fn Passage.trend(self, minute: Minute) -> Trend {
+  if @age(minute) < 0 { :ahead } else { @pulse.trend(@age(minute)) }
+}
 
 // How long it is from this minute until the release arrives, if that's still to come.
 pub fn Passage.minutes_to_arrival(self, minute: Minute) -> Int? {
@@ -103,10 +107,7 @@ pub fn Dam.surge_ends(self, place: Place) -> Minute? {
   if minute > peak { minute } else { none }
 }
 
-// What the whole river is doing at a place. It's `between` from the end of the first release until
-// the second arrives, and `arriving` in the minute that either does, which brings no water yet.
-pub type Trend = ahead | arriving | rising | cresting | falling | between | behind
-
+// What the whole river is doing at a place.
 pub fn Dam.trend(self, place: Place, minute: Minute) -> Trend {
   // Water is said to be on its way only until the minute that the timetable gives for it.
   spec arrives = @release.pulse_at(place).arrives
@@ -125,28 +126,21 @@ pub fn Dam.trend(self, place: Place, minute: Minute) -> Trend {
     }
   }
 
-  pulse = @release.pulse_at(place)
-  if minute == pulse.arrives or minute - @last_opens() == pulse.arrives { return :arriving }
+  first = @first_at(place)
+  if @reopens is none { return first.trend(minute) }
 
-  first = pulse.phase(minute)
-  opens = @reopens else return trend_of(first)
-  since = minute - opens
-  if since < pulse.arrives {
-    return if first == :behind { :between } else { trend_of(first) }
+  second = @last_at(place)
+  match (first.trend(minute), second.trend(minute)) {
+    // Until the second release arrives, the river goes by the first.
+    (:behind, :ahead) => :between
+    (of_first, :ahead) => of_first
+
+    // The second crest is level, so after its first minute the river falls with the first tail.
+    (:falling, :cresting) if minute > second.crests() => :falling
+
+    // Otherwise it goes by the second, whose front is steeper than that tail.
+    (_, of_second) => of_second
   }
-
-  // The second front is steeper than the first tail, so the river rises with it. Its crest is
-  // level, so the river then falls for as long as that tail lasts.
-  if since > pulse.crests and first == :falling { return :falling }
-  trend_of(pulse.phase(since))
-}
-
-table trend_of(phase: Phase) -> Trend {
-  :ahead    => :ahead
-  :rising   => :rising
-  :cresting => :cresting
-  :falling  => :falling
-  :behind   => :behind
 }
 
 // What a release adds to the river, this long after its gates opened.

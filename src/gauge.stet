@@ -1,10 +1,9 @@
 // Two views of the water: along the whole river now, and at the raft's place over the next hours.
 import extra/term_ui as ui
 import extra/tui { Frame, Run, Style }
-import ./dam { Trend }
 import ./look
 import ./trip { Trip }
-import ./water { Flow, Minute, Place }
+import ./water { Flow, Minute, Place, Trend }
 
 const eighths: [Str; 9] = [" ", "▁", "▂", "▃", "▄", "▅", "▆", "▇", "█"]
 const profile_rows = 3

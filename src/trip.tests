@@ -71,7 +71,7 @@ test "a raft that waits too long is left behind, and crawls" {
   var trip = sample_trip([])
   for _ in 0..28 { trip.act(:wait) }
   trip.act(:carry)
-  expect trip.pulse().phase(trip.minute) == :behind
+  expect trip.pulse().trend(trip.minute) == :behind
   expect trip.minutes_for(:paddle_on) == 5 * 18
 }
 

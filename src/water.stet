@@ -42,7 +42,10 @@ pub data Pulse {
   crest: Flow,
 } where arrives < crests <= ebbs < gone and crest > base_flow
 
-pub type Phase = ahead | rising | cresting | falling | behind
+// What the water is doing at a place, whether it's one release's or the whole river's. It's
+// `arriving` in the minute that a release arrives, which brings no water yet. It's `between` from
+// the end of one release until the next arrives, so a pulse by itself never is.
+pub type Trend = ahead | arriving | rising | cresting | falling | between | behind
 
 // Each part of the pulse has its own pace, from 12 minutes a kilometer at the front to 16 at the
 // tail. That's what spreads it.
@@ -77,12 +80,15 @@ pub fn Release.pulse_at(self, place: Place) -> Pulse {
   Pulse { arrives, crests, ebbs, gone, crest: base_flow + @flow * 2 * @minutes / doubled_minutes }
 }
 
-pub fn Pulse.phase(self, minute: Minute) -> Phase {
-  claim (result == :ahead) == (minute <= @arrives) and (result == :behind) == (minute >= @gone)
-  claim (result == :cresting) == (@crests <= minute <= @ebbs)
+pub fn Pulse.trend(self, minute: Minute) -> Trend {
+  claim (result == :ahead) == (minute < @arrives) and (result == :arriving) == (minute == @arrives)
   claim (result == :rising) == (@arrives < minute < @crests)
+  claim (result == :cresting) == (@crests <= minute <= @ebbs)
+  claim (result == :falling) == (@ebbs < minute < @gone)
+  claim (result == :behind) == (minute >= @gone)
 
-  if minute <= @arrives { return :ahead }
+  if minute < @arrives { return :ahead }
+  if minute == @arrives { return :arriving }
   if minute < @crests { return :rising }
   if minute <= @ebbs { return :cresting }
   if minute < @gone { :falling } else { :behind }
@@ -103,8 +109,8 @@ pub fn Pulse.flow(self, minute: Minute) -> Flow {
   }
 
   height = @crest - base_flow
-  match @phase(minute) {
-    :ahead | :behind => base_flow
+  match @trend(minute) {
+    :ahead | :arriving | :between | :behind => base_flow
     :rising => base_flow + height * (minute - @arrives) / (@crests - @arrives)
     :cresting => @crest
     :falling => base_flow + height * (@gone - minute) / (@gone - @ebbs)

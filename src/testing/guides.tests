@@ -1,9 +1,8 @@
 // Pretend guides, who play the whole trips that the screen's tests read.
 import random { Rng }
-import ../dam { Trend }
 import ../rapid { Outcome, Side }
 import ../trip { Action, Stage, Trip }
-import ../water { Phase }
+import ../water { Trend }
 import ./keys { key_for }
 import ./player { on_river }
 import ./sight { Sight }
@@ -84,12 +83,12 @@ test "the trips meet every kind of water, card and mishap, even far down the riv
     }
   }
 
-  for phase in Phase.all {
-    there = trips.filter(trip => trip.pulse().phase(trip.minute) == phase)
+  for trend in [Trend.ahead, :rising, :cresting, :falling, :behind] {
+    there = trips.filter(trip => trip.pulse().trend(trip.minute) == trend)
     expect there.any(trip => trip.stage is :unscouted)
 
     // Scouting takes longer than a raft's lead over the water.
-    expect phase == :ahead or there.any(trip => trip.stage is :scouted)
+    expect trend == :ahead or there.any(trip => trip.stage is :scouted)
   }
 
   glances =
