@@ -1,49 +1,15 @@
-// Two views of the water: along the whole river now, and at the raft's place over the next hours.
+// The water at the raft's place: its flow now, a forecast of the next hours, and the timetable.
 import extra/term_ui as ui
-import extra/tui { Frame, Run, Style }
+import extra/tui { Run, Style }
+import ./bars
 import ./look
 import ./trip { Trip }
-import ./water { Flow, Minute, Place, Trend }
+import ./water { Minute, Trend }
 
-const eighths: [Str; 9] = [" ", "▁", "▂", "▃", "▄", "▅", "▆", "▇", "█"]
-const profile_rows = 3
 const forecast_rows = 5
 const forecast_step = 10  // minutes to a column
 
-// The river from the side, with the dam at the left and a mark under each rapid.
-pub fn show_river(trip: Trip) {
-  ui.canvas(height: :fixed(profile_rows + 1), (edit frame) => {
-    (first, span) = (4, frame.columns - 9)
-    if span < 1 { return }
-
-    full = full_bar(trip)
-    for offset in 0..=span {
-      height = bar_eighths(trip, place_shown(trip, offset, span), trip.minute, profile_rows, full)
-      draw_bar(edit frame, first + offset, profile_rows, height)
-      frame.put(first + offset, profile_rows, "─", look.muted)
-    }
-
-    for row in 0..profile_rows { frame.put(first - 2, row, "▐█", look.plain) }
-    frame.put(first - 3, profile_rows, "Dam", look.plain)
-    frame.put(first + span + 1, profile_rows, "Out", look.plain)
-    for rapid in trip.river.rapids {
-      frame.put(first + along(trip, rapid.place, span), profile_rows, "x", look.plain)
-    }
-
-    frame.put(first + along(trip, trip.place(), span), profile_rows, "▲", look.raft)
-  })
-}
-
-fn along(trip: Trip, place: Place, span: Int) -> Int { place * span / trip.river.take_out }
-
-// A column is up to half a kilometer long, which can hold most of the water's rise. So one that has
-// a rapid's mark shows that very place.
-fn place_shown(trip: Trip, offset: Int, span: Int) -> Place {
-  marked = trip.river.rapids.first_where(rapid => along(trip, rapid.place, span) == offset)
-  marked?.place else (trip.river.take_out * offset / span)
-}
-
-pub fn show_here(trip: Trip) {
+pub fn show(trip: Trip) {
   trend = trip.dam().trend(trip.place(), trip.minute)
 
   // The bars give up a row to the timetable when it has a surge's end to show.
@@ -55,11 +21,11 @@ pub fn show_here(trip: Trip) {
     children: () => {
       ui.label("{trip.flow()} m³/s, {trend_text(trend)}", style: look.strong)
       ui.canvas(height: :fixed(rows), (edit frame) => {
-        full = full_bar(trip)
+        full = bars.full_flow(trip)
         for column in 0..frame.columns {
           minute = trip.minute + column * forecast_step
-          height = bar_eighths(trip, trip.place(), minute, rows, full)
-          draw_bar(edit frame, column, rows, height)
+          height = bars.height_at(trip, trip.place(), minute, rows, full)
+          bars.draw(edit frame, column, rows, height)
         }
       })
 
@@ -130,28 +96,4 @@ fn row_of_two(trip: Trip, opens: Minute, title: Str, first: Minute, cell: fn(Min
 
 fn dim_if_past(minute: Minute, now: Minute) -> Style {
   if minute < now { look.muted } else { look.plain }
-}
-
-// The flow that fills a bar: the highest that there will be anywhere on the river. That's at the
-// dam, unless a surge beats it.
-fn full_bar(trip: Trip) -> Flow {
-  dam = trip.dam()
-  var highest = dam.release.peak()
-  if dam.reopens is none { return highest }
-  for place in 0..=trip.river.take_out { highest = max(highest, dam.highest_at(place)) }
-  highest
-}
-
-// A surge is rounded up, so that even a small one stands taller than the crest.
-fn bar_eighths(trip: Trip, place: Place, minute: Minute, rows: Int, full: Flow) -> Int {
-  dam = trip.dam()
-  flow = dam.flow_at(place, minute)
-  if dam.is_surge(place, flow) { (flow * rows * 8).ceil_div(full) } else { flow * rows * 8 / full }
-}
-
-// A bar of `height` eighths, in the top `rows` rows.
-fn draw_bar(edit frame: Frame, column: Int, rows: Int, height: Int) {
-  for level in 0..rows {
-    frame.put(column, rows - 1 - level, eighths[(height - 8 * level).clamp(0, 8)], look.current)
-  }
 }

@@ -2,8 +2,6 @@
 import ./testing/bar_model { height_for, with_scale }
 import ./testing/guides { trip_count }
 import ./testing/player { on_river, on_sample_river }
-import ./trip { Trip }
-import ./water { Place }
 
 test "the side view shows a raft that has outrun the water" {
   rows = on_sample_river().press("sm ").grid

@@ -9,6 +9,7 @@ import ./gauge
 import ./look
 import ./menu
 import ./score
+import ./side_view
 import ./trip { Trip }
 
 const width = 80
@@ -94,13 +95,13 @@ fn at_the_briefing(edit app: App) {
 }
 
 fn on_the_river(edit app: App) {
-  gauge.show_river(app.trip)
+  side_view.show(app.trip)
 
   // The menu's sixth row comes out of these. It's needed only before scouting and before a call,
   // when the card has no ranges to show and the gauge has one release.
   ui.row(height: :fill, () => {
     card.show(app.trip)
-    gauge.show_here(app.trip)
+    gauge.show(app.trip)
   })
 
   ui.column(height: :fixed(menu.height(app.trip)), () => menu.show(app.trip))
