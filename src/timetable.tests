@@ -1,5 +1,4 @@
 // The timetable under the forecast, with one release and with two.
-import ./look
 import ./testing/guides { on_the_way, trip_count }
 import ./testing/player { Waits, called_at_once, on_river, on_sample_river }
 import ./testing/samples { to_the_last_rapid }
