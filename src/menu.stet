@@ -7,6 +7,7 @@ import ./score
 import ./trip { Action, Trip }
 import ./water { Minute }
 
+const usual_height = 5
 const outlook_width = 36  // what's left of a row after its keys, title and minutes
 
 const bindings: List<(Key, Action)> = [
@@ -35,35 +36,30 @@ pub fn handle_keys(edit trip: Trip) {
   }
 }
 
-// Five rows hold the menu, unless everything is on offer at once.
-pub fn height(trip: Trip) -> Size {
-  extras: [Action; 3] = [:scout, :wait_for_water, :call_dam]
-  if extras.all(action => trip.minutes_for(action) is not none) { 6 } else { 5 }
-}
+// The three lines cost the same, so they share a row.
+const listed: List<Action> = [
+  :run(:middle),
+  :scout,
+  :carry,
+  :wait,
+  :wait_for_water,
+  :call_dam,
+  :recover,
+  :paddle_on,
+]
 
+// The menu has a sixth row only when everything is on offer at once, and takes it from the card and
+// the gauge. They can spare it, since that's before scouting and before a call, when the card has
+// no ranges to show and the timetable has one release.
 pub fn show(trip: Trip) {
-  // The three lines cost the same, so they share a row.
-  offer(trip, :run(:middle), "l m r", "Run left, middle or right")
-  offer(trip, :scout, "s", "Scout the three lines")
-  offer(trip, :carry, "c", "Carry around it")
-  offer(trip, :wait, "w", "Wait in the eddy")
-  offer(trip, :wait_for_water, "u", "Wait until water arrives")
-  offer(trip, :call_dam, "d", "Call the dam, -{score.call_price} points")
-  if trip.stage is :in_trouble(outcome) { offer(trip, :recover, "Space", recovery(outcome)) }
-  offer(trip, :paddle_on, "Space", "Paddle to {trip.next_rapid()?.name else "the take-out"}")
+  offers = listed.filter_map(action => (action, try trip.minutes_for(action)))
+  ui.column(height: :fixed(max(offers.size, usual_height)), () => {
+    for (action, minutes) in offers { show_row(trip, action, minutes) }
+  })
 }
 
-table recovery(outcome: Outcome) -> Str {
-  :clean   => "Catch your breath"
-  :scraped => "Patch the floor"
-  :pinned  => "Haul the raft free"
-  :swamped => "Bail out the raft"
-  :flipped => "Right the raft"
-}
-
-// One row, if the action is on offer.
-fn offer(trip: Trip, action: Action, keys: Str, title: Str) {
-  minutes = trip.minutes_for(action) else return
+fn show_row(trip: Trip, action: Action, minutes: Int) {
+  (keys, title) = wording(trip, action)
   outlook = forecast(trip, action, trip.minute + minutes)
 
   // Months into a trip the time is wide, and the gap has to give it room.
@@ -77,6 +73,31 @@ fn offer(trip: Trip, action: Action, keys: Str, title: Str) {
     ],
     wraps: false,
   )
+}
+
+// The keys and the title for an action that's on offer.
+fn wording(trip: Trip, action: Action) -> (Str, Text) {
+  match action {
+    :run(_) => ("l m r", "Run left, middle or right")
+    :scout => ("s", "Scout the three lines")
+    :carry => ("c", "Carry around it")
+    :wait => ("w", "Wait in the eddy")
+    :wait_for_water => ("u", "Wait until water arrives")
+    :call_dam => ("d", "Call the dam, -{score.call_price} points")
+    :recover => {
+      :in_trouble(outcome) = trip.stage else panic("only a raft in trouble can recover")
+      ("Space", recovery(outcome))
+    }
+    :paddle_on => ("Space", "Paddle to {trip.next_rapid()?.name else "the take-out"}")
+  }
+}
+
+table recovery(outcome: Outcome) -> Str {
+  :clean   => "Catch your breath"
+  :scraped => "Patch the floor"
+  :pinned  => "Haul the raft free"
+  :swamped => "Bail out the raft"
+  :flipped => "Right the raft"
 }
 
 // The water that an action has, or leaves the raft with.

@@ -96,15 +96,12 @@ fn at_the_briefing(edit app: App) {
 
 fn on_the_river(edit app: App) {
   side_view.show(app.trip)
-
-  // The menu's sixth row comes out of these. It's needed only before scouting and before a call,
-  // when the card has no ranges to show and the gauge has one release.
   ui.row(height: :fill, () => {
     card.show(app.trip)
     gauge.show(app.trip)
   })
 
-  ui.column(height: :fixed(menu.height(app.trip)), () => menu.show(app.trip))
+  menu.show(app.trip)
   menu.handle_keys(edit app.trip)
   if ui.is_pressed(:char('?')) { app.is_briefing = true }
 }
