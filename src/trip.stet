@@ -277,6 +277,7 @@ pub fn Trip.act(edit self, action: Action) uses nothing {
   claim never panics except [clock_is_full]
   claim terminates
 
+  // An action costs what was shown, and one that isn't on offer changes nothing.
   spec before = old self
   claim fails == (before.minutes_for(action) is none)
   claim if fails { identical(self, before) }
@@ -287,74 +288,10 @@ pub fn Trip.act(edit self, action: Action) uses nothing {
     @log == before.log + [Step { action, stop: before.stop, start: before.minute, minutes: shown }]
   }
 
-  // A run is decided by the flow at that place, in the minute that it starts.
-  claim if succeeds and action is :run(side) {
-    @crossings.last() is some(:ran(run))
-      and run.side == side
-      and run.flow == before.dam().flow_at(before.rapid().place, before.minute)
-      and run.outcome == before.rapid().line(side).outcome(run.flow)
-      and run.class == before.rapid().glance(run.flow).class
-      and @stage == if run.outcome == :clean { Stage.below } else { :in_trouble(run.outcome) }
-  }
-
-  // A carry is always safe, and only a run or a carry gets the raft past a rapid.
-  claim if succeeds and action is :carry {
-    @crossings.last() is some(:carried) and @stage is :below
-  }
-
-  claim if action is not :run(_) | :carry { @crossings == before.crossings }
-  claim if succeeds and action is :recover { @stage is :below }
-
-  // Paddling on leads to the next rapid, which has yet to be scouted, or else to the take-out.
-  claim if succeeds and action is :paddle_on {
-    if before.stop + 1 < @river.rapids.size {
-      @stop == before.stop + 1 and @stage is :unscouted
-    } else {
-      @stage is :finished
-    }
-  }
-
-  // It goes as the scout said, and a line that was reported clean never leaves me in trouble.
-  claim if action is :run(side) and before.report(side) is some(report) {
-    @crossings.last() is some(:ran(run))
-      and run.outcome == report.outcome
-      and (@stage is :below) == (report.outcome == :clean)
-  }
-
-  // Scouting gives a report, and waiting and calling keep it, so all leave the raft where it is.
-  claim if succeeds and action is :scout { @stage is :scouted }
-  claim if action is :wait | :wait_for_water | :call_dam { @stage == before.stage }
-  claim if action is not :paddle_on { @stop == before.stop }
-
-  // A call's water arrives in the minute that the menu gave.
-  claim if succeeds and action is :call_dam {
-    @dam().reopens is some(opens) and opens + @pulse().arrives == before.arrival_if_called()
-  }
-
-  // Only a call orders more water, and no action changes the water at a minute that has come.
-  claim if succeeds and action is :call_dam {
-    @called == before.minute
-  } else {
-    @called == before.called
-  }
-
-  claim every place: Place {
-    every minute: Minute {
-      if minute <= @minute {
-        @dam().flow_at(place, minute) == before.dam().flow_at(place, minute)
-      }
-    }
-  }
-
-  // A wait for water ends in the very minute that a release arrives.
-  claim if succeeds and action is :wait_for_water { @is_arrival(@minute) }
-
-  // Every action but waiting brings the take-out nearer.
-  claim if succeeds and action is not :wait | :wait_for_water {
-    @most_moves_left() < before.most_moves_left()
-  }
-
-  claim if action is :wait | :wait_for_water { @most_moves_left() == before.most_moves_left() }
+  // These are spelled out below.
+  claim if succeeds { does_its_job(action, before, self) }
+  claim leaves_the_rest_alone(action, before, self)
+  claim if succeeds { nears_the_take_out(action, before, self) }
 
   minutes = @minutes_for(action) else fail NotOnOffer { action }
   step = Step { action, stop: @stop, start: @minute, minutes }
@@ -385,6 +322,74 @@ fn clock_is_full() -> never { panic("the clock can't count any more minutes") }
 
 fn run_line(rapid: Rapid, side: Side, flow: Flow) -> Run {
   Run { side, flow, class: rapid.glance(flow).class, outcome: rapid.line(side).outcome(flow) }
+}
+
+// What each action has to bring about.
+spec fn does_its_job(action: Action, before: Trip, after: Trip) -> Bool {
+  match action {
+    :run(side) => is_true_run(side, before, after)
+    :scout => after.stage is :scouted
+    :carry => after.crossings.last() is some(:carried) and after.stage is :below
+    :recover => after.stage is :below
+
+    // Waiting and calling keep the stage, and with it any report. The water comes when the menu
+    // said.
+    :wait => after.stage == before.stage
+    :wait_for_water => after.stage == before.stage and after.is_arrival(after.minute)
+    :call_dam => after.stage == before.stage
+      and after.called == before.minute
+      and after.dam().reopens is some(opens)
+      and opens + after.pulse().arrives == before.arrival_if_called()
+
+    // Paddling on leads to the next rapid, which has yet to be scouted, or else to the take-out.
+    :paddle_on if before.stop + 1 < after.river.rapids.size =>
+      after.stop == before.stop + 1 and after.stage is :unscouted
+    :paddle_on => after.stage is :finished
+  }
+}
+
+spec fn is_true_run(side: Side, before: Trip, after: Trip) -> Bool {
+  some(:ran(run)) = after.crossings.last() else return false
+
+  // A run is decided by the flow at that place, in the minute that it starts.
+  goes_by_the_flow = run.side == side
+    and run.flow == before.dam().flow_at(before.rapid().place, before.minute)
+    and run.outcome == before.rapid().line(side).outcome(run.flow)
+    and run.class == before.rapid().glance(run.flow).class
+    and after.stage == if run.outcome == :clean { Stage.below } else { :in_trouble(run.outcome) }
+
+  // It goes as the scout said, and a line that was reported clean never leaves me in trouble.
+  goes_as_scouted = if before.report(side) is some(report) {
+    run.outcome == report.outcome and (after.stage is :below) == (report.outcome == :clean)
+  } else {
+    true
+  }
+
+  goes_by_the_flow and goes_as_scouted
+}
+
+// Only a run or a carry gets the raft past a rapid, only paddling on takes it to another, and only
+// a call orders more water. No action changes the water at a minute that has come.
+spec fn leaves_the_rest_alone(action: Action, before: Trip, after: Trip) -> Bool {
+  (action is :run(_) | :carry or after.crossings == before.crossings)
+    and (action is :paddle_on or after.stop == before.stop)
+    and (action is :call_dam or after.called == before.called)
+    and every place: Place {
+      every minute: Minute {
+        if minute <= after.minute {
+          after.dam().flow_at(place, minute) == before.dam().flow_at(place, minute)
+        }
+      }
+    }
+}
+
+// Every action but waiting brings the take-out nearer, and waiting takes it no farther off.
+spec fn nears_the_take_out(action: Action, before: Trip, after: Trip) -> Bool {
+  if action is :wait | :wait_for_water {
+    after.most_moves_left() == before.most_moves_left()
+  } else {
+    after.most_moves_left() < before.most_moves_left()
+  }
 }
 
 // Apart from waiting, a rapid takes at most four moves: scout, run, recover and paddle on. The
