@@ -159,6 +159,8 @@ pub fn Trip.clean_to(self, side: Side) -> Minute? {
     if report.line.outcome(dam.flow_at(@place(), minute + 1)) != :clean { return minute }
   }
 
+  // The line has outlasted the last release, so it's clean at the base flow and stays so for good.
+  // River.new makes no such line.
   none
 }
 
@@ -230,15 +232,21 @@ pub fn Trip.minutes_for(self, action: Action) -> Int? {
   claim (result is not none) == @offers(action)
   claim if result is some(minutes) { minutes == @price(action) }
 
-  match (action, @stage) {
-    (:run(_), :unscouted | :scouted) => @rapid().run_minutes
-    (:scout, :unscouted) => @rapid().scout_minutes
-    (:carry, :unscouted | :scouted) => @rapid().carry_minutes
-    (:wait, :unscouted | :scouted) => wait_minutes
-    (:wait_for_water, :unscouted | :scouted) => @minutes_to_water()
-    (:call_dam, :unscouted | :scouted) if @called is none => call_minutes
-    (:recover, :in_trouble(outcome)) => recovery_minutes(outcome)
-    (:paddle_on, :below) => paddle_minutes(@next_place() - @place(), @flow())
+  if not @is_above_rapid() {
+    return match (action, @stage) {
+      (:recover, :in_trouble(outcome)) => recovery_minutes(outcome)
+      (:paddle_on, :below) => paddle_minutes(@next_place() - @place(), @flow())
+      else => none
+    }
+  }
+
+  match action {
+    :run(_) => @rapid().run_minutes
+    :scout if @stage is :unscouted => @rapid().scout_minutes
+    :carry => @rapid().carry_minutes
+    :wait => wait_minutes
+    :wait_for_water => @minutes_to_water()
+    :call_dam if @called is none => call_minutes
     else => none
   }
 }

@@ -54,6 +54,14 @@ test "a line is clean to the last minute that has its low end" {
   expect trip.clean_to(:right) == last
 }
 
+test "a line that needs no release stays clean for good, and so has no time" {
+  var today = sample_river()
+  today.rapids[0].lines[2].low = water.base_flow
+  var trip = Trip.new(today)
+  trip.act(:scout)
+  expect trip.report(:right)?.outcome == :clean and trip.clean_to(:right) is none
+}
+
 test "a line that the rise will swamp is clean only until then" {
   // The flow is 82 at minute 20, the line's high end of 100 at 22, and 109 at 23.
   expect sample_trip([:scout]).clean_to(:middle) == 22
