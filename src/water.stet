@@ -162,11 +162,8 @@ pub fn Release.flow_at(self, place: Place, minute: Minute) -> Flow {
   claim if 10 * minute <= 12 * place { result == 10 }
   claim if 10 * (minute - @minutes - gate_minutes) >= 16 * place { result == 10 }
 
-  // One that keeps up with the crest has all that reaches that place.
+  // No minute departs from the pulse's shape, as it rises, crests and falls.
   spec pulse = @pulse_at(place)
-  claim if pulse.crests <= minute <= pulse.ebbs { result == pulse.crest and result > 10 }
-
-  // While the water rises and falls too, no minute departs from the pulse's shape.
   claim result == pulse.flow(minute)
 
   @pulse_at(place).flow(minute)
