@@ -1,4 +1,4 @@
-// Lays out the screen, and handles the keys that aren't moves in the game.
+// Chooses the screen and lays it out, and handles the keys that aren't moves in the game.
 import extra/term_ui as ui
 import extra/tui { Style }
 import ./app { App, random_river_number }
@@ -15,36 +15,71 @@ import ./trip { Trip }
 const width = 80
 const height = 24
 
+type Page = briefing | river | take_out
+
+// The question hides a page, but keeps that page's title bar.
+type Screen = too_small | page(Page) | quit_question(over: Page)
+
+fn current_screen(app: App, columns: Size, rows: Size) -> Screen {
+  // No move is taken while its cost might be cut off.
+  if columns < width or rows < height { return :too_small }
+
+  page: Page = if app.is_briefing {
+    :briefing
+  } else if app.trip.stage is :finished {
+    :take_out
+  } else {
+    :river
+  }
+
+  if app.is_asking_to_quit { :quit_question(over: page) } else { :page(page) }
+}
+
 // This runs again after every key, so it changes the state only inside a handler.
 pub fn show(edit app: App) {
   ui.with_size((columns, rows) => {
-    // No move is taken while its cost might be cut off.
-    if columns < width or rows < height {
-      if ui.is_pressed(:char('q')) { ui.quit() }
-      return ui.text("Make the terminal at least {width} by {height}, or press q to quit.")
+    screen = current_screen(app, columns, rows)
+    match screen {
+      :too_small => ui.text("Make the terminal at least {width} by {height}, or press q to quit.")
+      :page(page) => centered(columns, rows, () => {
+        title_bar(app.trip, page)
+        show_page(edit app, page)
+      })
+      :quit_question(page) => centered(columns, rows, () => {
+        title_bar(app.trip, page)
+        ask_to_quit(edit app)
+      })
     }
 
-    margins = ((columns - width) / 2, (rows - height) / 2)
-    ui.column(
-      padding: margins,
-      () => ui.column(width: :fixed(width), height: :fixed(height), () => {
-        title_bar(app)
-        if app.is_asking_to_quit { return ask_to_quit(edit app) }
-
-        if app.is_briefing {
-          at_the_briefing(edit app)
-        } else if app.trip.stage is :finished {
-          at_the_take_out(edit app)
-        } else {
-          on_the_river(edit app)
-        }
-
-        if ui.is_pressed(:char('q')) {
-          if is_under_way(app.trip) { app.is_asking_to_quit = true } else { ui.quit() }
-        }
-      }),
-    )
+    handle_quit_key(edit app, screen)
   })
+}
+
+fn centered(columns: Size, rows: Size, children: fn()) {
+  margins = ((columns - width) / 2, (rows - height) / 2)
+  ui.column(
+    padding: margins,
+    () => ui.column(width: :fixed(width), height: :fixed(height), children: children),
+  )
+}
+
+fn show_page(edit app: App, page: Page) {
+  match page {
+    :briefing => at_the_briefing(edit app)
+    :river => on_the_river(edit app)
+    :take_out => at_the_take_out(edit app)
+  }
+}
+
+// q asks first if there's a trip to lose, and room for the question. At the question itself it goes
+// on, as any other key does.
+fn handle_quit_key(edit app: App, screen: Screen) {
+  if screen is :quit_question(_) or not ui.is_pressed(:char('q')) { return }
+  if screen is :page(_) and is_under_way(app.trip) {
+    app.is_asking_to_quit = true
+  } else {
+    ui.quit()
+  }
 }
 
 fn is_under_way(trip: Trip) -> Bool { not trip.log.is_empty() and trip.stage is not :finished }
@@ -53,17 +88,15 @@ const name = "Ride the Dam Release"
 const river_keys = "? help  q quit"
 
 // On the river the menu needs the bottom row, so the other keys are up here.
-fn title_bar(app: App) {
-  trip = app.trip
+fn title_bar(trip: Trip, page: Page) {
   status = "River {trip.river.number}   {look.clock(trip.minute)}   Score {score.total(trip)}"
-  is_on_river = not app.is_briefing and trip.stage is not :finished
   ui.row(padding: (1, 0), style: Style { reverse: true }, () => {
     // The game's name gives way to a very long river number.
-    if not is_on_river or " {name}  {river_keys}  {status} ".size <= width {
+    if page is not :river or " {name}  {river_keys}  {status} ".size <= width {
       ui.label("{name}  ", style: look.strong)
     }
 
-    if is_on_river { ui.label(river_keys) }
+    if page is :river { ui.label(river_keys) }
     ui.spacer()
     ui.label(status)
   })
