@@ -251,7 +251,7 @@ pub fn Trip.minutes_for(self, action: Action) -> Int? {
   }
 }
 
-// The menu and its prices, as README.md and NOTES.md give them.
+// The menu and its prices, as README.md gives them.
 spec fn Trip.offers(self, action: Action) -> Bool {
   match action {
     :run(_) | :carry | :wait => @crossings.size == @stop

@@ -120,3 +120,16 @@ test "the next trip begins without the last one's call" {
   expect again.says("Final score 0: Hiker with a boat You took out at 23:07")
   expect not again.says("Called") and not again.says("▼")
 }
+
+const readme: [u8] = embed "../README.md"
+
+test "the example in README.md runs as shown" {
+  var player = Player.new(App.new(1))
+  rows = player.press(" s").rows.filter(row => not row.is_blank())
+  expect readme.contains(rows.map(row => "    {row}\n").join(""))
+  expect player.press("m").card_row(0) == "Clean! +143 points"
+  expect player.press(" ").panel_titles().contains("Iron Gate")
+
+  _ = player.press("qy")
+  expect player.session.has_quit()
+}
