@@ -15,8 +15,8 @@ pub fn Passage.gone(self) -> Minute { @opens + @pulse.gone }
 
 // What the pulse's own clock reads at this minute, which is negative until the gates open.
 //
-// Those sums can overflow for a call in the clock's last hours, but this can't. So the rules that
-// have to hold at every minute, such as that an action never panics, go by this and not by them.
+// The four sums above can overflow if the gates open near the largest Minute, but this can't. So
+// the trend and the wait for water go by this, and the proof that no action panics relies on that.
 fn Passage.age(self, minute: Minute) -> Int { minute - @opens }
 
 fn Passage.trend(self, minute: Minute) -> Trend {
